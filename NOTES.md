@@ -1,0 +1,15 @@
+# Notes
+
+## Open questions about the spec
+- **How are modes ranked?** The spec doesn't say. Here more pixels win, then a faster refresh, then deeper color, then the wider picture. So 4K at 30 Hz beats 1080p at 60 Hz, which suits slides better than video.
+- **What if the capability block can't be repaired?** Here there's no picture, and the failure says why. Guessing at a "safe" mode could send one that the projector doesn't support.
+- **May remembered settings cost picture quality?** Here they may not. Links that would give a better picture are checked again at each connection, briefly, since the cable may have been changed.
+
+## Rules that must always hold
+1. I get the highest-ranked mode that both the projector and the trained link support. Bandwidth is compared exactly, so a mode that just fits is used, and one that's a bit over isn't.
+2. The handshake always ends within a fixed number of attempts, whatever the projector answers.
+3. A replaced projector never inherits the previous one's mode list, even if it's swapped in the middle of a handshake.
+4. A capability block that fails its checksum is never believed.
+5. A picture is only sent over a link whose lanes have all locked.
+6. Remembered settings save me time, and never cost me a better picture.
+7. When I don't get a better mode, I'm told the true reason.
