@@ -1,0 +1,146 @@
+// The capability block, in which a projector says what it can do. It has 128 bytes, and its numbers
+// are little-endian.
+//
+//   offset  size
+//        0     4  "HALL"
+//        4     8  the projector's id
+//       12     4  its fastest pixel clock, in kilohertz
+//       16     1  its fastest rate, from 0 for 1620 Mb/s to 3 for 8100 Mb/s
+//       17     1  its lanes, which are 1, 2 or 4
+//       18     1  how many of the mode entries are in use
+//       19   105  15 mode entries: width (2), height (2), refresh in centihertz (2) and depth (1)
+//      124     4  the CRC-32 of all the bytes before it
+
+pub module
+
+must not panic
+
+import crc
+import ./links { LaneCount, Link, Rate }
+import ./modes { Centihertz, Depth, Mode, Pixels }
+
+pub const block_size = 128
+pub const max_modes = 15
+
+const magic = "HALL"
+const id_at = 4
+const pixel_clock_at = 12
+const rate_at = 16
+const lanes_at = 17
+const count_at = 18
+const entries_at = 19
+const entry_size = 7
+const checksum_at = 124
+
+pub type Block = [u8; block_size]
+pub type ModeCount = Int where 0 <= it <= max_modes
+
+// A projector supports every rate up to `rate`, and every width up to `lanes`.
+pub data Abilities {
+  id: u64,
+  max_pixel_clock_khz: u32,
+  rate: Rate,
+  lanes: LaneCount,
+  modes: [Mode?; max_modes],
+
+  // The entries whose numbers no Mode can have. They're left out so that the rest can be used.
+  unusable_entries: ModeCount = 0,
+}
+
+pub type BadBlock = checksum | magic | rate | lanes | mode_count
+
+BadBlock is Shown {
+  fn text(self) -> Text {
+    match self {
+      :checksum => "the capability block fails its checksum"
+      :magic => "the capability block is of an unknown kind"
+      :rate => "the capability block has an unknown rate"
+      :lanes => "the capability block has an impossible number of lanes"
+      :mode_count => "the capability block claims more modes than it has room for"
+    }
+  }
+}
+
+pub fn Abilities.supports_link(self, link: Link) -> Bool {
+  link.rate.megabits <= @rate.megabits and link.lanes <= @lanes
+}
+
+// Listing a mode isn't enough, since a projector may list one that's beyond its own pixel clock.
+pub fn Abilities.supports_mode(self, mode: Mode) -> Bool {
+  @modes.has(some(mode)) and mode.timing().pixel_clock_khz <= @max_pixel_clock_khz
+}
+
+pub fn is_intact(block: Block) -> Bool {
+  block.load_le32(checksum_at) == crc.crc32(0, block[..checksum_at])
+}
+
+pub fn decode(block: Block) -> Abilities fails BadBlock {
+  claim if succeeds { is_intact(block) }
+
+  if not is_intact(block) { fail :checksum }
+  if not block.starts_with(magic) { fail :magic }
+  rate = Rate.all.get(block[rate_at]) else fail :rate
+  lanes = LaneCount.of(block[lanes_at]) else fail :lanes
+  count = ModeCount.of(block[count_at]) else fail :mode_count
+
+  var modes: [Mode?; max_modes] = [none; max_modes]
+  for i in 0..count { modes[i] = decode_mode(block, entries_at + i * entry_size) }
+  Abilities {
+    id: block.load_le64(id_at),
+    max_pixel_clock_khz: block.load_le32(pixel_clock_at),
+    rate,
+    lanes,
+    modes,
+    unusable_entries: modes[..count].count(mode => mode is none),
+  }
+}
+
+fn decode_mode(block: Block, at: Size) -> Mode? {
+  require at <= checksum_at - entry_size
+
+  Mode {
+    width: try Pixels.of(block.load_le16(at)),
+    height: try Pixels.of(block.load_le16(at + 2)),
+    refresh: try Centihertz.of(block.load_le16(at + 4)),
+    depth: try Depth.of(block[at + 6]),
+  }
+}
+
+// Returns the block of a projector that has these abilities. It has no unusable entries.
+pub fn encode(abilities: Abilities) -> Block {
+  var block = [u8(0); block_size]
+  block[..id_at].copy_from(magic.bytes)
+  block.store_le64(id_at, abilities.id)
+  block.store_le32(pixel_clock_at, abilities.max_pixel_clock_khz)
+  block[rate_at] = u8(Int(abilities.rate))
+  block[lanes_at] = u8(abilities.lanes)
+
+  var count = 0
+  for entry in abilities.modes {
+    mode = entry else continue
+    at = entries_at + count * entry_size
+    block.store_le16(at, u16(mode.width))
+    block.store_le16(at + 2, u16(mode.height))
+    block.store_le16(at + 4, u16(mode.refresh))
+    block[at + 6] = u8(mode.depth)
+    count += 1
+  }
+
+  block[count_at] = u8(count)
+  seal(edit block)
+  block
+}
+
+// Writes the checksum of whatever the block holds.
+pub fn seal(edit block: Block) {
+  block.store_le32(checksum_at, crc.crc32(0, block[..checksum_at]))
+}
+
+// Puts a list of modes in the form that Abilities has them in.
+pub fn mode_entries(modes: [Mode]) -> [Mode?; max_modes] {
+  require modes.size <= max_modes
+
+  var entries: [Mode?; max_modes] = [none; max_modes]
+  for i, mode in modes { entries[i] = mode }
+  entries
+}
