@@ -1,0 +1,122 @@
+// Trains one link, by searching for each lane's strength. The lanes are searched side by side, so
+// one probe moves all of them.
+
+pub module
+
+must not panic
+
+import ./connector { Connector, Signal, Strength, Strengths, max_strength }
+import ./links { Link, max_lanes }
+
+// A search takes at most six probes, and a lane gets two searches. The rest are for lost answers.
+pub const max_probes = 16
+pub type ProbeCount = Int where 0 <= it <= max_probes
+
+pub type Lane = Int where 0 <= it < max_lanes
+
+pub type Fault = too_weak(Lane) | too_strong(Lane) | no_window(Lane) | unsettled | silent
+
+Fault is Shown {
+  fn text(self) -> Text {
+    match self {
+      :too_weak(lane) => "lane {lane} is too weak at full strength"
+      :too_strong(lane) => "lane {lane} is too strong at the least strength"
+      :no_window(lane) => "lane {lane} goes from too weak to too strong without locking"
+      :unsettled => "the lanes didn't all lock in {max_probes} probes"
+      :silent => "the projector didn't answer"
+    }
+  }
+}
+
+// How training went. The strengths are those that locked, or else where the searches ended.
+pub data Trial { strengths: Strengths, probes: ProbeCount, fault: Fault? }
+
+// The strengths from `low` to `high` haven't been ruled out for this lane.
+type Search {
+  strength: Strength,
+  low: Strength = 0,
+  high: Strength = max_strength,
+
+  // The answer is probably beside the first guess, so the next step is of one and not a halving.
+  is_near: Bool,
+  is_second: Bool = false,
+} where low <= strength <= high
+
+// Returns the search after the projector's answer, or none if no strength is left to try.
+fn Search.narrowed(self, signal: Signal) -> Search? {
+  match signal {
+    :locked => self
+    :too_weak => {
+      if @strength == @high { return none }
+      low = @strength + 1
+      strength = if @is_near { low } else { (low + @high) / 2 }
+      Search { ..self, low, strength, is_near: false }
+    }
+    :too_strong => {
+      if @strength == @low { return none }
+      high = @strength - 1
+      strength = if @is_near { high } else { (@low + high) / 2 }
+      Search { ..self, high, strength, is_near: false }
+    }
+  }
+}
+
+// A worn cable can give a wrong answer, which may rule out the right strength. So a search that
+// runs out is begun again from where it ended, which takes only a probe or two if it was right.
+fn Search.next(self, signal: Signal) -> Search? {
+  if @narrowed(signal) is some(search) { return search }
+  if @is_second {
+    none
+  } else {
+    Search { strength: @strength, is_near: true, is_second: true }
+  }
+}
+
+fn lane_fault(lane: Lane, strength: Strength, signal: Signal) -> Fault {
+  if signal == :too_weak and strength == max_strength { return :too_weak(lane) }
+  if signal == :too_strong and strength == 0 { :too_strong(lane) } else { :no_window(lane) }
+}
+
+// Starts from the hint if there is one, and otherwise from the middle of the range.
+internal fn train(link: Link, hint: Strengths?) -> Trial uses Connector {
+  // It succeeds only on the projector's word that every lane has locked, at the settings that the
+  // connector is left with.
+  claim if result.fault is none {
+    last Connector.probe(link, strengths) returned some(signals)
+      and strengths == result.strengths
+      and every lane in 0..link.lanes { signals[lane] == :locked }
+  }
+
+  claim before Connector.probe(probed, _) { probed == link }
+  claim Connector.probe.calls.size == result.probes
+  claim Connector.probe.calls.size <= max_probes
+  claim terminates
+
+  var strengths = hint else [max_strength / 2; max_lanes]
+  var searches = [Search { strength: 0, is_near: false }; max_lanes]
+  for lane in 0..max_lanes {
+    searches[lane] = Search { strength: strengths[lane], is_near: hint is not none }
+  }
+
+  var has_answered = false
+  for earlier_probes in 0..max_probes {
+    probes = earlier_probes + 1
+    signals = Connector.probe(link, strengths) else continue
+    has_answered = true
+    if signals[..link.lanes].all(signal => signal == :locked) {
+      return Trial { strengths, probes, fault: none }
+    }
+
+    for lane in 0..link.lanes {
+      searches[lane] = searches[lane].next(signals[lane]) else return Trial {
+        strengths,
+        probes,
+        fault: lane_fault(lane, strengths[lane], signals[lane]),
+      }
+
+      strengths[lane] = searches[lane].strength
+    }
+  }
+
+  Trial { strengths, probes: max_probes, fault: if has_answered { :unsettled } else { :silent } }
+}

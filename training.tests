@@ -1,0 +1,95 @@
+import ./connector { Signals }
+import ./samples { hall_with, modern }
+import ./simulator { Cable, Window }
+
+with Connector = hall_with(modern, Cable(10))
+
+fn cable_of(windows: [Window; max_lanes]) -> Cable { Cable { windows: [windows; 4] } }
+
+fn only(strength: Int) -> Window { Window { weakest: strength, strongest: strength } }
+
+test "each lane gets its own strength" {
+  Connector.cable = cable_of([only(0), only(15), only(7), only(4)])
+  expect train(:high_x4, none) == Trial { strengths: [0, 15, 7, 4], probes: 5, fault: none }
+}
+
+test "a narrower link ignores the lanes that it doesn't use" {
+  Connector.cable = cable_of([only(3), only(3), only(99), only(99)])
+  expect train(:high_x4, none).fault == :too_weak(2)
+  expect train(:high_x2, none).fault is none
+}
+
+test "from every start, a lane locks within six probes if any strength would do" {
+  for weakest in -1..=16 {
+    for strongest in -1..=16 {
+      Connector.cable = cable_of([Window { weakest, strongest }; max_lanes])
+      can_lock = max(weakest, 0) <= min(strongest, max_strength)
+      for start in -1..=max_strength {
+        trial = train(:high_x1, if start < 0 { none } else { [start; max_lanes] })
+        expect (trial.fault is none) == can_lock
+        expect trial.probes <= if can_lock { 6 } else { 8 }
+        if can_lock { expect weakest <= trial.strengths[0] <= strongest }
+      }
+    }
+  }
+}
+
+test "a fault names the lane and what's wrong with it" {
+  Connector.cable = cable_of([only(5), only(16), only(5), only(5)])
+  expect train(:high_x4, none).fault == :too_weak(1)
+  Connector.cable = cable_of([only(5), only(5), only(-1), only(5)])
+  expect train(:high_x4, none).fault == :too_strong(2)
+  Connector.cable = cable_of([only(5), only(5), only(5), Window { weakest: 9, strongest: 8 }])
+  expect train(:high_x4, none).fault == :no_window(3)
+}
+
+test "a right hint takes one probe, and one that's off by one takes two" {
+  Connector.cable = cable_of([only(2), only(12), only(9), only(0)])
+  expect train(:high_x4, [2, 12, 9, 0]).probes == 1
+  expect train(:high_x4, [3, 11, 9, 1]).probes == 2
+}
+
+test "a failure is confirmed quickly from where it ended" {
+  Connector.cable = cable_of([only(5), only(16), only(5), only(5)])
+  first = train(:high_x4, none)
+  again = train(:high_x4, first.strengths)
+  expect first.probes == 6 and again.probes == 2 and again.fault == first.fault
+}
+
+// Gives one wrong answer, and passes on the others.
+type Glitch { answers_before: Int, signal: Signal }
+
+Glitch is Connector {
+  forward plug, read_block, show, blank, is_locked
+
+  fn probe(edit self, link: Link, strengths: Strengths) -> Signals? {
+    @answers_before -= 1
+    if @answers_before == -1 { [@signal; max_lanes] } else { Connector.probe(link, strengths) }
+  }
+}
+
+test "one wrong answer never costs the link" {
+  for strength in 0..=max_strength {
+    Connector.cable = cable_of([only(strength), only(max_strength - strength), only(7), only(0)])
+    for answers_before in 0..6 {
+      for signal in [Signal.too_weak, Signal.too_strong] {
+        with Connector = Glitch { answers_before, signal } {
+          expect train(:high_x4, none).fault is none
+        }
+      }
+    }
+  }
+}
+
+test "lost answers are asked for again, until the probes run out" {
+  Connector.cable = cable_of([only(7); max_lanes])
+  for _ in 1..max_probes { Connector.probe.answer_next(none) }
+  expect train(:high_x4, none) == Trial { strengths: [7; 4], probes: max_probes, fault: none }
+
+  Connector.cable = cable_of([only(8); max_lanes])
+  for _ in 1..max_probes { Connector.probe.answer_next(none) }
+  expect train(:high_x4, none).fault == :unsettled
+
+  Connector.cable.lost_answers = 1.0
+  expect train(:high_x4, none).fault == :silent
+}
