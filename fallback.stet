@@ -1,0 +1,90 @@
+// Trains links until one locks, beginning with those that would give the best picture.
+
+must not panic
+
+import ./capabilities { Abilities }
+import ./choice { best_mode, is_best }
+import ./connector { Connector }
+import ./links { Link, link_count }
+import ./modes { Mode }
+import ./training { Trial, max_probes, train }
+
+pub data Picture { mode: Mode, link: Link }
+
+// These are indexed by link. A link that wasn't tried has no trial.
+pub type Trials = [Trial?; link_count]
+
+// The best mode of each link that's still worth trying.
+type Offers = [Mode?; link_count]
+
+pub data Outcome { picture: Picture?, trials: Trials }
+
+pub spec fn has_failed(trials: Trials, link: Link) -> Bool {
+  trials[Int(link)] is some(trial) and trial.fault is not none
+}
+
+// Whether a mode is better than the picture that the lecturer got, if any.
+pub spec fn would_improve(mode: Mode, picture: Picture?) -> Bool {
+  if picture is some(shown) { mode.outranks(shown.mode) } else { true }
+}
+
+spec fn offers_left(offers: Offers) -> Int { offers.count(offer => offer is not none) }
+
+// Of the links that give the same picture, the one that's first in Link's order wins.
+fn best_offer(offers: Offers) -> Picture? {
+  claim if result is some(best) { offers[Int(best.link)] == best.mode }
+  claim every offer in offers {
+    if offer is some(mode) { not would_improve(mode, result) }
+  }
+
+  var best: Picture? = none
+  for at, offer in offers {
+    mode = offer else continue
+    if best is some(leader) and not mode.outranks(leader.mode) { continue }
+    best = Picture { mode, link: Link.all[at] }
+  }
+
+  best
+}
+
+pub fn train_best_link(abilities: Abilities) -> Outcome {
+  claim if result.picture is some(picture) {
+    is_best(abilities, picture.link, picture.mode)
+      and last train(link, _) returned trial
+      and link == picture.link
+      and trial.fault is none
+  }
+
+  // No picture is given up while a link that could carry it is untried.
+  claim every link: Link {
+    if best_mode(abilities, link) is some(mode) and would_improve(mode, result.picture) {
+      has_failed(result.trials, link)
+    }
+  }
+
+  claim Connector.probe.calls.size <= link_count * max_probes
+  claim terminates
+
+  var offers: Offers = [none; link_count], trials: Trials = [none; link_count]
+  for link in Link.all { offers[Int(link)] = best_mode(abilities, link) }
+
+  while best_offer(offers) is some(picture) {
+    decreases offers_left(offers)
+    invariant Connector.probe.calls.size <= (link_count - offers_left(offers)) * max_probes
+    invariant every link: Link {
+      if offers[Int(link)] is none {
+        best_mode(abilities, link) is none or has_failed(trials, link)
+      } else {
+        offers[Int(link)] == best_mode(abilities, link)
+      }
+    }
+
+    at = Int(picture.link)
+    trial = train(picture.link, none)
+    trials[at] = trial
+    if trial.fault is none { return Outcome { picture, trials } }
+    offers[at] = none
+  }
+
+  Outcome { picture: none, trials }
+}
