@@ -7,12 +7,10 @@ import ./choice { best_mode, is_best }
 import ./connector { Connector }
 import ./links { Link, link_count }
 import ./modes { Mode }
-import ./training { Trial, max_probes, train }
+import ./report { Trials }
+import ./training { max_probes, train }
 
 pub data Picture { mode: Mode, link: Link }
-
-// These are indexed by link. A link that wasn't tried has no trial.
-pub type Trials = [Trial?; link_count]
 
 // The best mode of each link that's still worth trying.
 type Offers = [Mode?; link_count]

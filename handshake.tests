@@ -1,0 +1,103 @@
+import ./capabilities { Abilities, mode_entries }
+import ./samples { aging, deep_ultra_hd, full_hd, hall_with, modern, slow_ultra_hd, vga, wxga }
+import ./simulator { Cable, Hall, Projector }
+
+with Connector = hall_with(modern, Cable(30))
+
+test "a long cable gets the best picture that it can carry" {
+  var driver = Driver()
+  connection = driver.connect()
+  expect connection.mode == slow_ultra_hd and connection.link == :medium_x4
+  expect Connector.screen() == :picture(slow_ultra_hd)
+  expect connection.report.probes() == Connector.probe.calls.size
+}
+
+test "a noisy cable gets it too" {
+  Connector.cable = Cable { ..Cable(30), bit_errors: 0.02, lost_answers: 0.2 }
+  var driver = Driver()
+  report = driver.connect().report
+  expect report.is_repaired and report.reads == Connector.read_block.calls.size
+  expect Connector.screen() == :picture(slow_ultra_hd)
+}
+
+test "each way of having no picture is named, and leaves the screen dark" {
+  var driver = Driver()
+  _ = driver.connect()
+  Connector.cable = Cable(255)
+  expect driver.connect() fails :no_link(_)
+  expect Connector.screen() == :dark
+
+  Connector.cable.bit_errors = 0.5
+  expect driver.connect() fails :bad_block(:checksum)
+  Connector.cable.lost_answers = 1.0
+  expect driver.connect() fails :silent
+
+  var block = [u8(0); 128]
+  capabilities.seal(edit block)
+  Connector.cable = Cable(1)
+  Connector.plug_in(Projector { abilities: modern, block })
+  expect driver.connect() fails :bad_block(:magic)
+
+  Connector.plug_in(none)
+  expect driver.connect() fails :unplugged
+  expect Connector.show.calls.size == 1
+}
+
+test "polling leaves a good picture alone, and mends one that's lost" {
+  var driver = Driver()
+  expect driver.poll()?.mode == slow_ultra_hd
+  expect driver.poll() is none and Connector.blank.calls.size == 1
+
+  Connector.cable = Cable(30, [0, 0, 0, 30])
+  expect Connector.screen() == :garbled
+  expect driver.poll()?.link == :medium_x2
+  expect Connector.screen() == :picture(full_hd)
+}
+
+test "a replacement has its own modes, even if it has the same id" {
+  var driver = Driver()
+  _ = driver.connect()
+  replacement = Abilities { ..aging, id: each(aging.id, modern.id) }
+  Connector.plug_in(Projector(replacement))
+  expect driver.poll()?.report.abilities == replacement
+  expect Connector.screen() == :picture(wxga)
+}
+
+test "a replacement that can't be read gets no picture" {
+  var driver = Driver()
+  _ = driver.connect()
+  Connector.plug_in(Projector { abilities: aging, block: [0; 128] })
+  expect driver.poll() fails :bad_block(:checksum)
+  expect Connector.screen() == :dark
+}
+
+test "a swap at any moment of the handshake never passes on the old modes" {
+  // This one trains just as the old one does, so only the plug gives it away.
+  twin = Abilities { ..modern, modes: mode_entries([wxga]) }
+  replacement = each(twin, aging)
+  var refusals = 0
+  for calls in 0..50 {
+    var hall = hall_with(modern, Cable { ..Cable(30), bit_errors: 0.01 }), driver = Driver()
+    hall.plug_in_after(calls, Projector(replacement))
+    with Connector = edit hall {
+      _ = driver.connect() catch :replugged { refusals += 1 }
+    }
+
+    expect hall.screen() != :garbled
+
+    // By the end of these, the swap has happened and been dealt with.
+    with Connector = edit hall {
+      for _ in 0..50 { _ = driver.poll() }
+    }
+
+    expect hall.screen() == :picture(wxga)
+  }
+
+  expect 20 < refusals < 45
+}
+
+test "a plug that's pulled during the reads isn't blamed on the projector" {
+  Connector.plug_in_after(2, none)
+  var driver = Driver()
+  expect driver.connect() fails :replugged
+}
