@@ -6,6 +6,7 @@ import ./capabilities { Abilities }
 import ./choice { best_mode, is_best }
 import ./connector { Connector }
 import ./links { Link, link_count }
+import ./memory { Hints }
 import ./modes { Mode }
 import ./report { Trials }
 import ./training { max_probes, train }
@@ -28,8 +29,8 @@ pub spec fn would_improve(mode: Mode, picture: Picture?) -> Bool {
 
 spec fn offers_left(offers: Offers) -> Int { offers.count(offer => offer is not none) }
 
-// Of the links that give the same picture, the one that's first in Link's order wins.
-fn best_offer(offers: Offers) -> Picture? {
+// Of the links that give the same picture, the favorite wins, and then the first in Link's order.
+fn best_offer(offers: Offers, favorite: Link?) -> Picture? {
   claim if result is some(best) { offers[Int(best.link)] == best.mode }
   claim every offer in offers {
     if offer is some(mode) { not would_improve(mode, result) }
@@ -38,14 +39,20 @@ fn best_offer(offers: Offers) -> Picture? {
   var best: Picture? = none
   for at, offer in offers {
     mode = offer else continue
-    if best is some(leader) and not mode.outranks(leader.mode) { continue }
-    best = Picture { mode, link: Link.all[at] }
+    link = Link.all[at]
+    is_ahead = match best {
+      some(leader) => mode.outranks(leader.mode) or (mode == leader.mode and link == favorite)
+      none => true
+    }
+
+    if is_ahead { best = Picture { mode, link } }
   }
 
   best
 }
 
-pub fn train_best_link(abilities: Abilities) -> Outcome {
+// The claims hold whatever the hints are.
+pub fn train_best_link(abilities: Abilities, hints: Hints = Hints {}) -> Outcome {
   claim if result.picture is some(picture) {
     is_best(abilities, picture.link, picture.mode)
       and last train(link, _) returned trial
@@ -66,7 +73,7 @@ pub fn train_best_link(abilities: Abilities) -> Outcome {
   var offers: Offers = [none; link_count], trials: Trials = [none; link_count]
   for link in Link.all { offers[Int(link)] = best_mode(abilities, link) }
 
-  while best_offer(offers) is some(picture) {
+  while best_offer(offers, hints.link) is some(picture) {
     decreases offers_left(offers)
     invariant Connector.probe.calls.size <= (link_count - offers_left(offers)) * max_probes
     invariant every link: Link {
@@ -78,7 +85,7 @@ pub fn train_best_link(abilities: Abilities) -> Outcome {
     }
 
     at = Int(picture.link)
-    trial = train(picture.link, none)
+    trial = train(picture.link, hints.strengths[at])
     trials[at] = trial
     if trial.fault is none { return Outcome { picture, trials } }
     offers[at] = none

@@ -10,6 +10,7 @@ import ./choice { is_best }
 import ./connector { Connector, Plug }
 import ./fallback { train_best_link }
 import ./links { Link }
+import ./memory { Memory }
 import ./modes { Mode, Timing }
 import ./repair { read_intact_block }
 import ./report { Report }
@@ -31,10 +32,10 @@ NoPicture is Shown {
   }
 }
 
-// A driver keeps no modes. Each handshake reads them from the projector that's plugged in.
-pub type Driver {}
+// A driver remembers link settings, but no modes. Each handshake reads those from the projector.
+pub type Driver { memory: Memory }
 
-pub fn Driver.new() -> Driver { Driver {} }
+pub fn Driver.new() -> Driver { Driver { memory: Memory() } }
 
 // Stops any picture, does a whole handshake, and starts the best picture that it can.
 pub fn Driver.connect(edit self) -> Connection fails NoPicture uses Connector {
@@ -72,6 +73,7 @@ pub fn Driver.connect(edit self) -> Connection fails NoPicture uses Connector {
       and depth == result.mode.depth
   }
 
+  claim if fails { identical(self, old self) }
   claim Connector.read_block.calls.size <= 15
   claim Connector.probe.calls.size <= 192
   claim terminates
@@ -89,7 +91,7 @@ pub fn Driver.connect(edit self) -> Connection fails NoPicture uses Connector {
   // If two projectors' copies have voted together, the old one's block may have won.
   check_plug(plug)
   abilities = decode(reading.block) catch problem { fail :bad_block(problem) }
-  outcome = train_best_link(abilities)
+  outcome = train_best_link(abilities, @memory.recall(abilities.id))
   check_plug(plug)
 
   report = Report {
@@ -103,6 +105,7 @@ pub fn Driver.connect(edit self) -> Connection fails NoPicture uses Connector {
   timing = picture.mode.timing()
   Connector.show(timing, picture.mode.depth)
   check_plug(plug)
+  @memory.remember(abilities.id, picture.link, outcome.trials)
   Connection { mode: picture.mode, timing, link: picture.link, report }
 }
 

@@ -101,3 +101,41 @@ test "a plug that's pulled during the reads isn't blamed on the projector" {
   var driver = Driver()
   expect driver.connect() fails :replugged
 }
+
+test "a known projector on a good cable takes one probe" {
+  Connector.cable = Cable(3, [0, 1, 2, 3])
+  var driver = Driver()
+  expect driver.connect().report.probes() == 4
+  expect driver.connect().report.probes() == 1
+}
+
+test "a long cable's failures are checked again, but quickly" {
+  var driver = Driver()
+  first = driver.connect()
+
+  // Another hall's projector doesn't make it forget this one.
+  Connector.plug_in(Projector(aging))
+  _ = driver.connect()
+  Connector.plug_in(Projector(modern))
+  again = driver.connect()
+  expect again.mode == first.mode
+
+  // Three links fail before one locks.
+  expect first.report.probes() == 3 * 6 + 2 and again.report.probes() == 3 * 2 + 1
+}
+
+test "the remembered link goes first when no other gives a better picture" {
+  Connector.plug_in(Projector(Abilities { ..modern, modes: mode_entries([full_hd]) }))
+  var driver = Driver()
+  expect driver.connect().link == :medium_x4
+  expect driver.connect().report.probes() == 1
+}
+
+test "remembering a bad cable doesn't hold back a good one, or the reverse" {
+  var driver = Driver()
+  expect driver.connect().mode == slow_ultra_hd
+  Connector.cable = Cable(2)
+  expect driver.connect().mode == deep_ultra_hd
+  Connector.cable = Cable(70, [0, 30, 0, 0])
+  expect driver.connect().mode == vga
+}
