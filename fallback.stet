@@ -8,7 +8,7 @@ import ./connector { Connector }
 import ./links { Link, link_count }
 import ./memory { Hints }
 import ./modes { Mode }
-import ./report { Trials }
+import ./report { Trials, has_failed }
 import ./training { max_probes, train }
 
 pub data Picture { mode: Mode, link: Link }
@@ -17,10 +17,6 @@ pub data Picture { mode: Mode, link: Link }
 type Offers = [Mode?; link_count]
 
 pub data Outcome { picture: Picture?, trials: Trials }
-
-pub spec fn has_failed(trials: Trials, link: Link) -> Bool {
-  trials[Int(link)] is some(trial) and trial.fault is not none
-}
 
 // Whether a mode is better than the picture that the lecturer got, if any.
 pub spec fn would_improve(mode: Mode, picture: Picture?) -> Bool {
@@ -65,6 +61,11 @@ pub fn train_best_link(abilities: Abilities, hints: Hints = Hints {}) -> Outcome
     if best_mode(abilities, link) is some(mode) and would_improve(mode, result.picture) {
       has_failed(result.trials, link)
     }
+  }
+
+  // Each trial that's reported really took place.
+  claim every link: Link {
+    if result.trials[Int(link)] is some(trial) { train(link) returned trial }
   }
 
   claim Connector.probe.calls.size <= link_count * max_probes

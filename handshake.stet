@@ -73,6 +73,10 @@ pub fn Driver.connect(edit self) -> Connection fails NoPicture uses Connector {
       and depth == result.mode.depth
   }
 
+  // By Report's own claim, nothing better than the chosen mode was to be had.
+  claim if succeeds { result.report.chosen == result.mode }
+  claim if fails :no_link(report) { report.chosen is none }
+
   claim if fails { identical(self, old self) }
   claim Connector.read_block.calls.size <= 15
   claim Connector.probe.calls.size <= 192
@@ -94,13 +98,7 @@ pub fn Driver.connect(edit self) -> Connection fails NoPicture uses Connector {
   outcome = train_best_link(abilities, @memory.recall(abilities.id))
   check_plug(plug)
 
-  report = Report {
-    abilities,
-    reads: reading.reads,
-    is_repaired: reading.is_repaired,
-    trials: outcome.trials,
-  }
-
+  report = Report(abilities, reading, outcome.trials, outcome.picture?.mode)
   picture = outcome.picture else fail :no_link(report)
   timing = picture.mode.timing()
   Connector.show(timing, picture.mode.depth)

@@ -1,24 +1,121 @@
-// What a handshake found out.
+// What a handshake found out, and why it didn't choose a better mode.
 
 pub module
 
 must not panic
 
 import ./capabilities { Abilities }
-import ./links { link_count }
-import ./training { Trial }
+import ./choice { is_possible }
+import ./links { Link, link_count }
+import ./modes { Mode }
+import ./repair { Reading }
+import ./training { Fault, Trial }
 
 // These are indexed by link. A link that wasn't tried has no trial.
 pub type Trials = [Trial?; link_count]
 
-pub data Report {
-  abilities: Abilities,
+pub spec fn has_failed(trials: Trials, link: Link) -> Bool {
+  trials[Int(link)] is some(trial) and trial.fault is not none
+}
+
+// Whether every link that could have carried a mode has failed.
+pub spec fn is_ruled_out(abilities: Abilities, trials: Trials, mode: Mode) -> Bool {
+  every link: Link {
+    if is_possible(abilities, link, mode) { has_failed(trials, link) }
+  }
+}
+
+pub spec fn nothing_better(abilities: Abilities, trials: Trials, chosen: Mode?) -> Bool {
+  every entry in abilities.modes {
+    if entry is some(mode) {
+      (chosen is some(shown) and not mode.outranks(shown)) or is_ruled_out(abilities, trials, mode)
+    }
+  }
+}
+
+pub type Report {
+  pub readonly abilities: Abilities,
 
   // How many times the capability block was read, and whether it had to be rebuilt from the copies.
-  reads: Size,
-  is_repaired: Bool,
+  pub readonly reads: Size,
+  pub readonly is_repaired: Bool,
+  pub readonly trials: Trials,
+  pub readonly chosen: Mode?,
+}
+  claim nothing_better(@abilities, @trials, @chosen)
+
+internal fn Report.new(
+  abilities: Abilities,
+  reading: Reading,
   trials: Trials,
+  chosen: Mode?,
+) -> Report {
+  proved require nothing_better(abilities, trials, chosen)
+
+  Report { abilities, reads: reading.reads, is_repaired: reading.is_repaired, trials, chosen }
 }
 
 // How many training attempts were made, over all of the links.
 pub fn Report.probes(self) -> Int { @trials.sum(trial => trial?.probes else 0) }
+
+// The case `training` has the least link that could have carried the mode, and how that failed.
+pub type Reason = not_listed | pixel_clock | bandwidth | training(Link, Fault)
+
+// Returns none if nothing ruled the mode out, as for the one that was chosen.
+pub fn Report.why_not(self, mode: Mode) -> Reason? {
+  spec is_listed = @abilities.modes.has(some(mode))
+  claim (result == :not_listed) == (not is_listed)
+  claim (result == :pixel_clock) == (is_listed and not @abilities.supports_mode(mode))
+  claim if result == :bandwidth {
+    every link: Link { not is_possible(@abilities, link, mode) }
+  }
+
+  claim if result is some(:training(link, fault)) {
+    is_possible(@abilities, link, mode) and @trials[Int(link)]?.fault == fault
+  }
+
+  claim (result is not none) == is_ruled_out(@abilities, @trials, mode)
+
+  if not @abilities.modes.has(some(mode)) { return :not_listed }
+  if not @abilities.supports_mode(mode) { return :pixel_clock }
+
+  var reason = Reason.bandwidth
+  for link in Link.all {
+    if not @abilities.supports_link(link) or not link.carries(mode) { continue }
+    trial = try @trials[Int(link)]
+    reason = :training(link, try trial.fault)
+  }
+
+  reason
+}
+
+pub data Rejection { mode: Mode, reason: Reason }
+
+Rejection is Shown {
+  fn text(self) -> Text {
+    needs = "{@mode.kilobits_per_second().with_commas()} kb/s"
+    why = match @reason {
+      :not_listed => "the projector doesn't list it"
+      :pixel_clock => "its pixel clock of {@mode.timing().pixel_clock_khz.with_commas()} kHz is beyond the projector"
+      :bandwidth => "it needs {needs}, which is beyond the projector's fastest link"
+      :training(link, fault) => "it needs {needs}, but on {link}, {fault}"
+    }
+
+    "{@mode}: {why}"
+  }
+}
+
+// The projector's modes that outrank the chosen one, best first. If none was chosen, that's all of
+// them.
+pub fn Report.rejections(self) -> List<Rejection> {
+  var rejections = List<Rejection>()
+  for entry in @abilities.modes {
+    mode = entry else continue
+    if @chosen is some(chosen) and not mode.outranks(chosen) { continue }
+    reason = @why_not(mode) else panic("every better mode has been ruled out")
+    rejections.push_unique(Rejection { mode, reason })
+  }
+
+  rejections.sort_with((a, b) => a.mode.outranks(b.mode))
+  rejections
+}

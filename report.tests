@@ -1,0 +1,51 @@
+import ./capabilities { mode_entries }
+import ./connector { Connector }
+import ./handshake { Driver }
+import ./samples { deep_ultra_hd, full_hd, hall_with, modern, slow_ultra_hd, ultra_hd, vga, xga }
+import ./simulator { Cable }
+
+fn report_of(abilities: Abilities, cable: Cable) -> Report {
+  var driver = Driver()
+  with Connector = hall_with(abilities, cable) {
+    driver.connect().report catch :no_link(report) { report }
+  }
+}
+
+test "the best mode leaves nothing to explain" {
+  report = report_of(modern, Cable(2))
+  expect report.rejections() == []
+  expect report.why_not(each(deep_ultra_hd, vga)) is none
+  expect report.why_not(xga) == :not_listed
+}
+
+test "a failed link is named with its lane, best mode first" {
+  expect report_of(modern, Cable(12, [0, 2, 0, 8])).rejections() == [
+    Rejection { mode: deep_ultra_hd, reason: :training(:high_x4, :too_weak(3)) },
+    Rejection { mode: ultra_hd, reason: :training(:ultra_x2, :too_weak(1)) },
+  ]
+}
+
+test "the projector's own limits aren't blamed on the cable" {
+  slow_clock = report_of(Abilities { ..modern, max_pixel_clock_khz: 300_000 }, Cable(30))
+  expect slow_clock.rejections().map(rejection => rejection.reason) == [:pixel_clock, :pixel_clock]
+
+  slow_link = report_of(Abilities { ..modern, rate: :medium }, Cable(30))
+  expect slow_link.rejections().map(rejection => rejection.reason) == [:bandwidth, :bandwidth]
+}
+
+test "with no picture, each mode is explained once" {
+  repeats = Abilities { ..modern, modes: mode_entries([vga, full_hd, vga]) }
+  expect report_of(repeats, Cable(255)).rejections() == [
+    Rejection { mode: full_hd, reason: :training(:high_x1, :too_weak(0)) },
+    Rejection { mode: vga, reason: :training(:low_x1, :too_weak(0)) },
+  ]
+}
+
+test "a rejection reads as a sentence" {
+  expect "{Rejection { mode: full_hd, reason: :training(:high_x1, :too_weak(0)) }}"
+    == "1920x1080 at 60 Hz, 8-bit: it needs 3,199,680 kb/s, but on 1 lane at 5400 Mb/s, "
+      + "lane 0 is too weak at full strength"
+
+  expect "{Rejection { mode: full_hd, reason: :pixel_clock }}"
+    == "1920x1080 at 60 Hz, 8-bit: its pixel clock of 133,320 kHz is beyond the projector"
+}
