@@ -1,6 +1,6 @@
 // Trains links until one locks, beginning with those that would give the best picture.
 
-must not panic
+must only panic explicitly
 
 import ./capabilities { Abilities }
 import ./choice { best_mode, is_best }

@@ -3,7 +3,9 @@
 
 pub module
 
-must not panic
+// The driver has no `panic` of its own. The stricter `must not panic` would cover providers too,
+// and the simulator panics on purpose if a driver misuses it.
+must only panic explicitly
 
 import ./capabilities { BadBlock, decode }
 import ./choice { is_best }

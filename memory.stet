@@ -1,7 +1,7 @@
 // Remembers what worked with each projector. These are only hints about where training should
 // start, and they hold no modes, so a stale one or a shared id costs a few probes and nothing more.
 
-must not panic
+must only panic explicitly
 
 import ./connector { Strengths }
 import ./links { Link, link_count }

@@ -1,7 +1,7 @@
 // Gets an intact capability block over a noisy cable, by reading it again and letting the copies
 // vote on each bit.
 
-must not panic
+must only panic explicitly
 
 import ./capabilities { Block, block_size, is_intact }
 import ./connector { Connector }

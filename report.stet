@@ -2,7 +2,7 @@
 
 pub module
 
-must not panic
+must only panic explicitly
 
 import ./capabilities { Abilities }
 import ./choice { is_possible }
@@ -108,6 +108,8 @@ Rejection is Shown {
 // The projector's modes that outrank the chosen one, best first. If none was chosen, that's all of
 // them.
 pub fn Report.rejections(self) -> List<Rejection> {
+  claim never panics
+
   var rejections = List<Rejection>()
   for entry in @abilities.modes {
     mode = entry else continue

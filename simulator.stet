@@ -7,6 +7,7 @@ import ./capabilities { Abilities, Block }
 import ./connector { Connector, Plug, Signal, Signals, Strengths }
 import ./links { Link, Rate, max_lanes }
 import ./modes { Depth, Mode, Timing }
+import ./training { Lane }
 
 pub const read_time = 4ms
 pub const probe_time = 5ms
@@ -50,7 +51,7 @@ pub fn Cable.new(meters: u8, wear: [u8; max_lanes] = [0; max_lanes]) -> Cable {
   Cable { windows }
 }
 
-fn Cable.signal(self, rate: Rate, lane: Size, strengths: Strengths) -> Signal {
+fn Cable.signal(self, rate: Rate, lane: Lane, strengths: Strengths) -> Signal {
   window = @windows[Int(rate)][lane]
   if strengths[lane] < window.weakest { return :too_weak }
   if strengths[lane] > window.strongest { :too_strong } else { :locked }

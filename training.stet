@@ -3,7 +3,7 @@
 
 pub module
 
-must not panic
+must only panic explicitly
 
 import ./connector { Connector, Signal, Strength, Strengths, max_strength }
 import ./links { Link, max_lanes }
