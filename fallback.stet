@@ -51,9 +51,9 @@ fn best_offer(offers: Offers, favorite: Link?) -> Picture? {
 pub fn train_best_link(abilities: Abilities, hints: Hints = Hints {}) -> Outcome {
   claim if result.picture is some(picture) {
     is_best(abilities, picture.link, picture.mode)
-      and last train(link, _) returned trial
+      and last Connector.probe(link, _) returned some(signals)
       and link == picture.link
-      and trial.fault is none
+      and every lane in 0..link.lanes { signals[lane] == :locked }
   }
 
   // No picture is given up while a link that could carry it is untried.

@@ -16,7 +16,6 @@ import ./memory { Memory }
 import ./modes { Mode, Timing }
 import ./repair { read_intact_block }
 import ./report { Report }
-import ./training { train }
 
 pub data Connection { mode: Mode, timing: Timing, link: Link, report: Report }
 
@@ -46,8 +45,8 @@ pub fn Driver.connect(edit self) -> Connection fails NoPicture uses Connector {
     last read_intact_block returned reading
       and last decode(block) returned abilities
       and block == reading.block
-      and last train(link, _) returned trial
-      and trial.fault is none
+      and last Connector.probe(link, _) returned some(signals)
+      and (every lane in 0..link.lanes { signals[lane] == :locked })
       and any entry in abilities.modes {
         entry is some(mode)
           and is_best(abilities, link, mode)
@@ -76,8 +75,22 @@ pub fn Driver.connect(edit self) -> Connection fails NoPicture uses Connector {
   }
 
   // By Report's own claim, nothing better than the chosen mode was to be had.
-  claim if succeeds { result.report.chosen == result.mode }
-  claim if fails :no_link(report) { report.chosen is none }
+  claim if succeeds {
+    result.report.chosen == result.mode and is_from_this_call(result.report)
+  }
+
+  claim if fails :no_link(report) { report.chosen is none and is_from_this_call(report) }
+
+  // It doesn't give up without cause.
+  claim if fails :unplugged { Connector.plug returned none }
+  claim if fails :replugged {
+    any Connector.plug returned first {
+      any Connector.plug returned other { other != first }
+    }
+  }
+
+  claim if fails :silent { read_intact_block failed :silent }
+  claim if fails :bad_block(_) { read_intact_block failed :damaged or decode failed _ }
 
   claim if fails { identical(self, old self) }
   claim Connector.read_block.calls.size <= 15
@@ -113,6 +126,13 @@ pub fn Driver.connect(edit self) -> Connection fails NoPicture uses Connector {
 // the plug or the link changes.
 pub fn Driver.poll(edit self) -> Connection? fails NoPicture uses Connector {
   if Connector.is_locked() { none } else { @connect() }
+}
+
+spec fn is_from_this_call(report: Report) -> Bool {
+  last decode returned abilities
+    and abilities == report.abilities
+    and last train_best_link returned outcome
+    and outcome.trials == report.trials
 }
 
 fn check_plug(plug: Plug) fails NoPicture {
