@@ -11,5 +11,16 @@
 3. A replaced projector never inherits the previous one's mode list, even if it's swapped in the middle of a handshake.
 4. A capability block that fails its checksum is never believed.
 5. A picture is only sent over a link whose lanes have all locked.
-6. Remembered settings save me time, and never cost me a better picture.
+6. Remembered settings save me time, and never stop a better picture from being tried.
 7. When I don't get a better mode, I'm told the true reason.
+
+## Other rules that a user would notice
+- A narrower link uses the lowest-numbered lanes, so a cable whose lane 0 is dead gives no picture.
+- Of the links that give the same picture, the remembered one is tried first, then the one with more bandwidth, and then the slower rate.
+- A link that could carry none of the projector's modes isn't tried.
+- A listed mode that's beyond the projector's own pixel clock isn't used.
+- A mode entry with impossible numbers is left out and counted in `unusable_entries`, and the other modes are still used. An impossible header gives no picture.
+- A rejection for failed training names the least link that could have carried the mode.
+- Settings are remembered for the 16 projectors that most recently gave a picture, by their ids, and only for as long as the Driver is kept. A failed handshake changes nothing that's remembered.
+- Pulling the plug during a handshake ends it with `replugged`, even if the same projector comes back. The next `poll` or `connect` starts afresh.
+- While the picture is sound, `poll` doesn't look for a better one, since training blanks the screen.
