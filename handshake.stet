@@ -3,8 +3,8 @@
 
 pub module
 
-// The driver has no `panic` of its own. The stricter `must not panic` would cover providers too,
-// and the simulator panics on purpose if a driver misuses it.
+// The stricter `must not panic` is in proved.stet. Here it would cover providers too, and the
+// simulator panics on purpose if a driver misuses it.
 must only panic explicitly
 
 import ./capabilities { BadBlock, decode }
