@@ -65,6 +65,18 @@ pub fn Driver.connect(edit self) -> Connection fails NoPicture uses Connector {
       }
   }
 
+  // Every other outcome is about one projector, which was still there after the last call to it.
+  claim (fails :replugged) == has_plug_changed()
+  claim after Connector.read_block returned _ { Connector.plug called }
+  claim after Connector.probe(_, _) returned _ { Connector.plug called }
+  claim after Connector.show(_, _) returned _ { Connector.plug called }
+
+  // The picture is off during training, and once it's started, the link is left alone.
+  claim before Connector.probe(_, _) { Connector.blank called and Connector.show never called }
+  claim before Connector.blank { Connector.show never called }
+  claim Connector.show.calls.size <= 1
+  claim if fails and not fails :replugged { Connector.blank called and Connector.show never called }
+
   // The result says what was shown.
   claim if succeeds {
     is_best(result.report.abilities, result.link, result.mode)
@@ -72,6 +84,8 @@ pub fn Driver.connect(edit self) -> Connection fails NoPicture uses Connector {
       and last Connector.show(timing, depth) returned _
       and timing == result.timing
       and depth == result.mode.depth
+      and last Connector.probe(link, _) returned _
+      and link == result.link
   }
 
   // By Report's own claim, nothing better than the chosen mode was to be had.
@@ -82,15 +96,12 @@ pub fn Driver.connect(edit self) -> Connection fails NoPicture uses Connector {
   claim if fails :no_link(report) { report.chosen is none and is_from_this_call(report) }
 
   // It doesn't give up without cause.
-  claim if fails :unplugged { Connector.plug returned none }
-  claim if fails :replugged {
-    any Connector.plug returned first {
-      any Connector.plug returned other { other != first }
-    }
-  }
-
+  claim (fails :unplugged) == every Connector.plug returned answer { answer is none }
   claim if fails :silent { read_intact_block failed :silent }
-  claim if fails :bad_block(_) { read_intact_block failed :damaged or decode failed _ }
+  claim if fails :bad_block(problem) {
+    (problem == :checksum and read_intact_block failed :damaged)
+      or any decode failed found { found == problem }
+  }
 
   claim if fails { identical(self, old self) }
   claim Connector.read_block.calls.size <= 15
@@ -125,6 +136,16 @@ pub fn Driver.connect(edit self) -> Connection fails NoPicture uses Connector {
 // Returns none if the picture is fine, and otherwise connects. Call it from time to time, or when
 // the plug or the link changes.
 pub fn Driver.poll(edit self) -> Connection? fails NoPicture uses Connector {
+  // It leaves a sound picture alone, and otherwise does just what `connect` does.
+  claim never uses Connector except [Connector.is_locked, Driver.connect]
+  claim Connector.is_locked.calls.size == 1
+  claim Driver.connect.calls.size == if Connector.is_locked returned true { 0 } else { 1 }
+  claim (succeeds and result is none) == Connector.is_locked returned true
+  claim if succeeds and result is some(connection) { Driver.connect returned connection }
+  claim if fails problem {
+    any Driver.connect failed cause { cause == problem }
+  }
+
   if Connector.is_locked() { none } else { @connect() }
 }
 
@@ -133,6 +154,12 @@ spec fn is_from_this_call(report: Report) -> Bool {
     and abilities == report.abilities
     and last train_best_link returned outcome
     and outcome.trials == report.trials
+}
+
+spec fn has_plug_changed() -> Bool {
+  any Connector.plug returned first {
+    any Connector.plug returned other { other != first }
+  }
 }
 
 fn check_plug(plug: Plug) fails NoPicture {

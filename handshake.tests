@@ -96,6 +96,35 @@ test "a swap at any moment of the handshake never passes on the old modes" {
   expect 20 < refusals < 45
 }
 
+test "a swap before any call but the first two is reported, even as the picture starts" {
+  var driver = Driver()
+  _ = driver.connect()
+
+  // Those two blank the picture and note the plug. The last two start it and check the plug.
+  calls = Connector.blank.calls.size
+    + Connector.plug.calls.size
+    + Connector.read_block.calls.size
+    + Connector.probe.calls.size
+    + Connector.show.calls.size
+
+  replacement = each(some(Projector(aging)), some(Projector(modern)), none)
+  for earlier_calls in 2..calls {
+    var hall = hall_with(modern, Cable(30)), fresh = Driver()
+    hall.plug_in_after(earlier_calls, replacement)
+    with Connector = edit hall { expect fresh.connect() fails :replugged }
+    expect hall.screen() == :dark
+  }
+}
+
+test "a bad block isn't blamed on the projector that has since been plugged in" {
+  var block = [u8(0); 128]
+  capabilities.seal(edit block)
+  Connector.plug_in(Projector { abilities: modern, block })
+  Connector.plug_in_after(3, Projector(aging))
+  var driver = Driver()
+  expect driver.connect() fails :replugged
+}
+
 test "a plug that's pulled during the reads isn't blamed on the projector" {
   Connector.plug_in_after(2, none)
   var driver = Driver()
@@ -107,6 +136,17 @@ test "a known projector on a good cable takes one probe" {
   var driver = Driver()
   expect driver.connect().report.probes() == 4
   expect driver.connect().report.probes() == 1
+}
+
+test "polling uses the remembered settings, and keeps them" {
+  Connector.cable = Cable(3, [0, 1, 2, 3])
+  var driver = Driver()
+  _ = driver.poll()
+  expect driver.poll() is none
+  Connector.plug_in(none)
+  expect driver.poll() fails :unplugged
+  Connector.plug_in(Projector(modern))
+  expect driver.poll()?.report.probes() == 1
 }
 
 test "a long cable's failures are checked again, but quickly" {
