@@ -1,6 +1,7 @@
 import ./capabilities { Abilities, mode_entries }
+import ./connector { Signal }
 import ./samples { aging, deep_ultra_hd, full_hd, hall_with, modern, slow_ultra_hd, vga, wxga }
-import ./simulator { Cable, Hall, Projector }
+import ./simulator { Cable, Hall, Projector, Window }
 
 with Connector = hall_with(modern, Cable(30))
 
@@ -178,4 +179,21 @@ test "remembering a bad cable doesn't hold back a good one, or the reverse" {
   expect driver.connect().mode == deep_ultra_hd
   Connector.cable = Cable(70, [0, 30, 0, 0])
   expect driver.connect().mode == vga
+}
+
+test "one wrong answer doesn't cost a link whose remembered strength is at either end" {
+  (strength, wrong) = each((0, Signal.too_strong), (15, Signal.too_weak))
+  Connector.cable = Cable { windows: [[Window { weakest: strength, strongest: strength }; 4]; 4] }
+  var driver = Driver()
+  _ = driver.connect()
+  Connector.probe.answer_next([Signal.locked, wrong, :locked, :locked])
+  expect driver.connect().link == :ultra_x4
+}
+
+test "polling mends a picture that was started on a false lock" {
+  Connector.probe.answer_next([Signal.locked; 4])
+  var driver = Driver()
+  expect driver.connect().link == :ultra_x4 and Connector.screen() != :picture(deep_ultra_hd)
+  expect driver.poll()?.link == :medium_x4
+  expect Connector.screen() == :picture(slow_ultra_hd)
 }

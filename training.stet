@@ -72,9 +72,25 @@ fn Search.next(self, signal: Signal) -> Search? {
   }
 }
 
+spec fn Search.times_dropped(self, strength: Strength) -> Int {
+  (if @is_second { 1 } else { 0 }) + (if @low <= strength <= @high { 0 } else { 1 })
+}
+
 fn lane_fault(lane: Lane, strength: Strength, signal: Signal) -> Fault {
   if signal == :too_weak and strength == max_strength { return :too_weak(lane) }
   if signal == :too_strong and strength == 0 { :too_strong(lane) } else { :no_window(lane) }
+}
+
+// How many answers have said that a strength won't do for a lane. One that's too weak rules out
+// the weaker ones as well, and one that's too strong rules out the stronger.
+spec fn times_ruled_out(lane: Lane, strength: Strength) -> Int {
+  Connector.probe.calls.count(
+    call => call.result is some(some(signals)) and match signals[lane] {
+      :too_weak => strength <= call.args.strengths[lane]
+      :too_strong => strength >= call.args.strengths[lane]
+      :locked => false
+    }
+  )
 }
 
 // Starts from the hint if there is one, and otherwise from the middle of the range.
@@ -85,6 +101,12 @@ internal fn train(link: Link, hint: Strengths?) -> Trial uses Connector {
     last Connector.probe(link, strengths) returned some(signals)
       and strengths == result.strengths
       and every lane in 0..link.lanes { signals[lane] == :locked }
+  }
+
+  // A lane is only blamed once every strength has been ruled out twice, so one wrong answer can't
+  // be the cause.
+  claim if result.fault is some(:too_weak(lane) | :too_strong(lane) | :no_window(lane)) {
+    lane < link.lanes and every strength: Strength { times_ruled_out(lane, strength) >= 2 }
   }
 
   claim before Connector.probe(probed, _) { probed == link }
@@ -100,6 +122,13 @@ internal fn train(link: Link, hint: Strengths?) -> Trial uses Connector {
 
   var has_answered = false
   for earlier_probes in 0..max_probes {
+    invariant every lane in 0..max_lanes { strengths[lane] == searches[lane].strength }
+    invariant every lane in 0..max_lanes {
+      every strength: Strength {
+        times_ruled_out(lane, strength) >= searches[lane].times_dropped(strength)
+      }
+    }
+
     probes = earlier_probes + 1
     signals = Connector.probe(link, strengths) else continue
     has_answered = true
@@ -107,7 +136,12 @@ internal fn train(link: Link, hint: Strengths?) -> Trial uses Connector {
       return Trial { strengths, probes, fault: none }
     }
 
+    spec probed = searches
     for lane in 0..link.lanes {
+      invariant every i in 0..max_lanes { strengths[i] == searches[i].strength }
+      invariant every i in lane..max_lanes { searches[i] == probed[i] }
+      invariant every i in 0..lane { probed[i].next(signals[i]) == searches[i] }
+
       searches[lane] = searches[lane].next(signals[lane]) else return Trial {
         strengths,
         probes,

@@ -81,6 +81,59 @@ test "one wrong answer never costs the link" {
   }
 }
 
+// Answers truly for these windows, apart from one lane in one probe.
+type LaneGlitch { windows: [Window; max_lanes], lane: Lane, answers_before: Int, signal: Signal }
+
+LaneGlitch is Connector {
+  forward plug, read_block, show, blank, is_locked
+
+  fn probe(edit self, _link: Link, strengths: Strengths) -> Signals? {
+    var signals = [Signal.locked; max_lanes]
+    for lane, window in @windows {
+      if strengths[lane] < window.weakest { signals[lane] = :too_weak }
+      if strengths[lane] > window.strongest { signals[lane] = :too_strong }
+    }
+
+    if @answers_before == 0 { signals[@lane] = @signal }
+    @answers_before -= 1
+    signals
+  }
+}
+
+// The other lanes take as long as a lane can, so the wrong answer may come after this one locks.
+fn survives_glitch(lane: Lane, window: Window, start: Strength?, at: Int, signal: Signal) -> Bool {
+  var windows = [only(max_strength); max_lanes], hint: Strengths = [0; max_lanes]
+  windows[lane] = window
+  hint[lane] = start else 0
+  trial = with Connector = LaneGlitch { windows, lane, answers_before: at, signal } {
+    train(:high_x4, if start is none { none } else { hint })
+  }
+
+  // A false lock in the last probe can't be told from a true one. It's for `poll` to mend.
+  is_fooled = signal == :locked and trial.probes == at + 1
+  trial.fault is none and (is_fooled or window.weakest <= trial.strengths[lane] <= window.strongest)
+}
+
+test "one lane's wrong answer never costs the link, for any window and any remembered strength" {
+  lane = each(0..max_lanes)
+  signal = each(Signal.all)
+  for weakest in 0..=max_strength {
+    for strongest in weakest..=max_strength {
+      for start in -1..=max_strength {
+        for at in 0..6 {
+          expect survives_glitch(
+            lane,
+            Window { weakest, strongest },
+            Strength.of(start),
+            at,
+            signal,
+          )
+        }
+      }
+    }
+  }
+}
+
 test "lost answers are asked for again, until the probes run out" {
   Connector.cable = cable_of([only(7); max_lanes])
   for _ in 1..max_probes { Connector.probe.answer_next(none) }
