@@ -93,6 +93,25 @@ spec fn times_ruled_out(lane: Lane, strength: Strength) -> Int {
   )
 }
 
+spec fn was_answered(lane: Lane, strength: Int, signal: Signal) -> Bool {
+  any Connector.probe(_, strengths) returned some(signals) {
+    strengths[lane] == strength and signals[lane] == signal
+  }
+}
+
+// Whether the projector's answers were as a fault's text says.
+spec fn really_happened(fault: Fault) -> Bool {
+  match fault {
+    :too_weak(lane) => was_answered(lane, max_strength, :too_weak)
+    :too_strong(lane) => was_answered(lane, 0, :too_strong)
+    :no_window(lane) => any weak: Strength {
+      was_answered(lane, weak, :too_weak) and was_answered(lane, weak + 1, :too_strong)
+    }
+    :unsettled => Connector.probe.calls.size == max_probes and Connector.probe returned some(_)
+    :silent => Connector.probe.calls.size == max_probes and Connector.probe never returned some(_)
+  }
+}
+
 // Starts from the hint if there is one, and otherwise from the middle of the range.
 internal fn train(link: Link, hint: Strengths?) -> Trial uses Connector {
   // It succeeds only on the projector's word that every lane has locked, at the settings that the
@@ -101,6 +120,16 @@ internal fn train(link: Link, hint: Strengths?) -> Trial uses Connector {
     last Connector.probe(link, strengths) returned some(signals)
       and strengths == result.strengths
       and every lane in 0..link.lanes { signals[lane] == :locked }
+  }
+
+  // A fault is what the projector reported, and a link that locked never has one.
+  claim if result.fault is some(fault) {
+    really_happened(fault)
+      and every Connector.probe(_, _) returned answer {
+        if answer is some(signals) {
+          any lane in 0..link.lanes { signals[lane] != :locked }
+        }
+      }
   }
 
   // A lane is only blamed once every strength has been ruled out twice, so one wrong answer can't
@@ -127,6 +156,13 @@ internal fn train(link: Link, hint: Strengths?) -> Trial uses Connector {
       every strength: Strength {
         times_ruled_out(lane, strength) >= searches[lane].times_dropped(strength)
       }
+    }
+
+    invariant has_answered == Connector.probe returned some(_)
+    invariant every lane in 0..max_lanes {
+      (searches[lane].low == 0 or was_answered(lane, searches[lane].low - 1, :too_weak))
+        and (searches[lane].high == max_strength
+          or was_answered(lane, searches[lane].high + 1, :too_strong))
     }
 
     probes = earlier_probes + 1
