@@ -44,6 +44,39 @@ test "each way of having no picture is named, and leaves the screen dark" {
   expect Connector.show.calls.size == 1
 }
 
+fn complaint() -> Text {
+  var driver = Driver()
+  _ = driver.connect() catch problem { return "{problem}" }
+  panic("there was a picture")
+}
+
+test "each way of having no picture is told in its own words" {
+  Connector.cable = Cable(255)
+  expect complaint() == "no mode suits both the projector and the cable"
+  Connector.cable.bit_errors = 0.5
+  expect complaint() == "the capability block fails its checksum"
+  Connector.cable.lost_answers = 1.0
+  expect complaint() == "the projector didn't send its capability block"
+  Connector.plug_in_after(2, none)
+  expect complaint() == "the plug was pulled during the handshake"
+  expect complaint() == "no projector is plugged in"
+}
+
+test "an impossible header is told by the field that's wrong" {
+  (at, text) = each(
+    (3, "the capability block is of an unknown kind"),
+    (16, "the capability block has an unknown rate"),
+    (17, "the capability block has an impossible number of lanes"),
+    (18, "the capability block claims more modes than it has room for"),
+  )
+
+  var projector = Projector(modern)
+  projector.block[at] = 0xff
+  capabilities.seal(edit projector.block)
+  Connector.plug_in(projector)
+  expect complaint() == text
+}
+
 test "polling leaves a good picture alone, and mends one that's lost" {
   var driver = Driver()
   expect driver.poll()?.mode == slow_ultra_hd

@@ -48,4 +48,10 @@ test "a rejection reads as a sentence" {
 
   expect "{Rejection { mode: full_hd, reason: :pixel_clock }}"
     == "1920x1080 at 60 Hz, 8-bit: its pixel clock of 133,320 kHz is beyond the projector"
+
+  expect "{Rejection { mode: full_hd, reason: :bandwidth }}"
+    == "1920x1080 at 60 Hz, 8-bit: it needs 3,199,680 kb/s, which is beyond the projector's fastest link"
+
+  expect "{Rejection { mode: full_hd, reason: :not_listed }}"
+    == "1920x1080 at 60 Hz, 8-bit: the projector doesn't list it"
 }

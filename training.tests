@@ -146,3 +146,11 @@ test "lost answers are asked for again, until the probes run out" {
   Connector.cable.lost_answers = 1.0
   expect train(:high_x4, none).fault == :silent
 }
+
+test "each fault says what went wrong" {
+  expect "{Fault.too_weak(1)}" == "lane 1 is too weak at full strength"
+  expect "{Fault.too_strong(2)}" == "lane 2 is too strong at the least strength"
+  expect "{Fault.no_window(3)}" == "lane 3 goes from too weak to too strong without locking"
+  expect "{Fault.unsettled}" == "the lanes didn't all lock in 16 probes"
+  expect "{Fault.silent}" == "the projector didn't answer"
+}
