@@ -74,6 +74,15 @@ pub fn Report.why_not(self, mode: Mode) -> Reason? {
     is_possible(@abilities, link, mode) and @trials[Int(link)]?.fault == fault
   }
 
+  // The link that's named is the least that could have carried the mode.
+  claim if result is some(:training(named, _)) {
+    every link: Link {
+      if is_possible(@abilities, link, mode) {
+        named.kilobits_per_second() <= link.kilobits_per_second()
+      }
+    }
+  }
+
   claim (result is not none) == is_ruled_out(@abilities, @trials, mode)
 
   if not @abilities.modes.has(some(mode)) { return :not_listed }
@@ -105,10 +114,30 @@ Rejection is Shown {
   }
 }
 
+spec fn Report.is_better(self, mode: Mode) -> Bool {
+  if @chosen is some(chosen) { mode.outranks(chosen) } else { true }
+}
+
 // The projector's modes that outrank the chosen one, best first. If none was chosen, that's all of
 // them.
 pub fn Report.rejections(self) -> List<Rejection> {
   claim never panics
+
+  // It has each better mode once, with that mode's own reason, and nothing else.
+  claim every entry in @abilities.modes {
+    if entry is some(mode) and @is_better(mode) {
+      any rejection in result { rejection.mode == mode }
+    }
+  }
+
+  claim every rejection in result {
+    @abilities.modes.has(some(rejection.mode))
+      and @is_better(rejection.mode)
+      and @why_not(rejection.mode) == rejection.reason
+  }
+
+  claim every rejection in result { result.count(other => other == rejection) == 1 }
+  claim every i in 1..result.size { not result[i].mode.outranks(result[i - 1].mode) }
 
   var rejections = List<Rejection>()
   for entry in @abilities.modes {
