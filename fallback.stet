@@ -8,7 +8,7 @@ import ./connector { Connector }
 import ./links { Link, link_count }
 import ./memory { Hints }
 import ./modes { Mode }
-import ./report { Trials, has_failed }
+import ./report { Trials, has_failed, nothing_better }
 import ./training { max_probes, train }
 
 pub data Picture { mode: Mode, link: Link }
@@ -32,8 +32,28 @@ fn best_offer(offers: Offers, favorite: Link?) -> Picture? {
     if offer is some(mode) { not would_improve(mode, result) }
   }
 
+  claim every link: Link {
+    if result is some(best) and offers[Int(link)] == best.mode {
+      best.link == favorite or (link != favorite and Int(best.link) <= Int(link))
+    }
+  }
+
   var best: Picture? = none
   for at, offer in offers {
+    invariant if best is some(leader) {
+      Int(leader.link) < at and offers[Int(leader.link)] == leader.mode
+    }
+
+    invariant every link: Link {
+      if Int(link) < at and offers[Int(link)] is some(mode) {
+        best is some(leader)
+          and not mode.outranks(leader.mode)
+          and if mode == leader.mode {
+            leader.link == favorite or (link != favorite and Int(leader.link) <= Int(link))
+          }
+      }
+    }
+
     mode = offer else continue
     link = Link.all[at]
     is_ahead = match best {
@@ -61,6 +81,13 @@ pub fn train_best_link(abilities: Abilities, hints: Hints = Hints {}) -> Outcome
     if best_mode(abilities, link) is some(mode) and would_improve(mode, result.picture) {
       has_failed(result.trials, link)
     }
+  }
+
+  claim nothing_better(abilities, result.trials, result.picture?.mode)
+
+  // No time goes on a link that would give no picture, and each starts from its own hint.
+  claim before train(link, hint) {
+    best_mode(abilities, link) is not none and hint == hints.strengths[Int(link)]
   }
 
   // Each trial that's reported really took place.

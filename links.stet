@@ -42,7 +42,11 @@ pub const link_count = 12
 
 claim every a: Link {
   every b: Link {
-    if Int(a) < Int(b) { a.kilobits_per_second() >= b.kilobits_per_second() }
+    if Int(a) < Int(b) {
+      a.kilobits_per_second() > b.kilobits_per_second()
+        or (a.kilobits_per_second() == b.kilobits_per_second()
+          and a.rate.megabits < b.rate.megabits)
+    }
   }
 }
 

@@ -94,3 +94,12 @@ pub proof fn ranking_is_a_total_order(a: Mode, b: Mode, c: Mode) {
   claim a == b or a.outranks(b) or b.outranks(a)
   claim if a.outranks(b) and b.outranks(c) { a.outranks(c) }
 }
+
+// The ranking's keys, in the order that README.md gives them.
+pub proof fn ranking_is_as_documented(a: Mode, b: Mode) {
+  claim a.outranks(b) == (rank(a) > rank(b))
+}
+
+spec fn rank(mode: Mode) -> (Int, Int, Int, Int) {
+  (mode.width * mode.height, mode.refresh, mode.depth, mode.width)
+}

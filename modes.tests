@@ -37,5 +37,11 @@ test "pixels rank first, then refresh, then depth, then width" {
   }
 }
 
+test "more pixels win, even over a mode that's wider or taller" {
+  fewer =
+    each(Mode { ..full_hd, width: 3840, height: 539 }, Mode { ..full_hd, width: 539, height: 3840 })
+  expect full_hd.outranks(fewer) and not fewer.outranks(full_hd)
+}
+
 expect "{full_hd}" == "1920x1080 at 60 Hz, 8-bit"
 expect "{Mode { ..full_hd, refresh: 5905 }}" == "1920x1080 at 59.05 Hz, 8-bit"
