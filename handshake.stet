@@ -150,7 +150,10 @@ pub fn Driver.poll(edit self) -> Connection? fails NoPicture uses Connector {
 }
 
 spec fn is_from_this_call(report: Report) -> Bool {
-  last decode returned abilities
+  last read_intact_block returned reading
+    and reading.reads == report.reads
+    and reading.is_repaired == report.is_repaired
+    and last decode returned abilities
     and abilities == report.abilities
     and last train_best_link returned outcome
     and outcome.trials == report.trials

@@ -12,25 +12,71 @@ const count_bits = 4
 pub const max_reads = (1 << count_bits) - 1
 pub type ReadCount = Int where 0 <= it <= max_reads
 
+type Offset = Int where 0 <= it < block_size
+type Bit = Int where 0 <= it < 8
+
 // Counts the copies in which each bit was set. The counts are bit-sliced, so planes[k] holds bit k
 // of all 1,024 of them, and one operation on a byte or a vector works on many counts at once.
 type Votes { planes: [Block; count_bits] = [[0; block_size]; count_bits], copies: ReadCount = 0 }
 
-fn Votes.add(edit self, block: Block) {
-  require @copies < max_reads
+spec fn bit_of(byte: u8, bit: Bit) -> Int { Int((byte >> bit) & 1) }
 
-  var carries = block
-  for edit plane in @planes {
-    for i in 0..block_size {
-      (plane[i], carries[i]) = (plane[i] ^ carries[i], plane[i] & carries[i])
+// How many of the copies had this bit set.
+spec fn Votes.count(self, at: Offset, bit: Bit) -> Int {
+  bit_of(@planes[0][at], bit)
+    + 2 * bit_of(@planes[1][at], bit)
+    + 4 * bit_of(@planes[2][at], bit)
+    + 8 * bit_of(@planes[3][at], bit)
+}
+
+// Adds each bit of `carries` to that of `plane`, and leaves in `carries` what overflowed.
+fn half_add(edit plane: Block, edit carries: Block) {
+  claim every at: Offset {
+    every bit: Bit {
+      bit_of(plane[at], bit) + 2 * bit_of(carries[at], bit)
+        == bit_of((old plane)[at], bit) + bit_of((old carries)[at], bit)
     }
   }
 
+  for i in 0..block_size {
+    invariant every at in 0..i {
+      plane[at] == (old plane)[at] ^ (old carries)[at]
+        and carries[at] == (old plane)[at] & (old carries)[at]
+    }
+
+    invariant every at in i..block_size {
+      plane[at] == (old plane)[at] and carries[at] == (old carries)[at]
+    }
+
+    (plane[i], carries[i]) = (plane[i] ^ carries[i], plane[i] & carries[i])
+  }
+}
+
+fn Votes.add(edit self, block: Block) {
+  require @copies < max_reads
+
+  claim @copies == old @copies + 1
+  claim every at: Offset {
+    every bit: Bit {
+      if (old self).count(at, bit) < max_reads {
+        @count(at, bit) == (old self).count(at, bit) + bit_of(block[at], bit)
+      }
+    }
+  }
+
+  var carries = block
+  for edit plane in @planes { half_add(edit plane, edit carries) }
   @copies += 1
 }
 
 // Returns the bits that were set in more than half of the copies.
 fn Votes.majority(self) -> Block {
+  claim every at: Offset {
+    every bit: Bit {
+      (bit_of(result[at], bit) == 1) == (2 * @count(at, bit) > @copies)
+    }
+  }
+
   // Adding this to a count carries out of its top bit just when the count is over half.
   bias = max_reads - @copies / 2
   var carries = [u8(0); block_size]
@@ -49,9 +95,51 @@ pub data Reading { block: Block, reads: ReadCount, is_repaired: Bool }
 
 pub type Unreadable = silent | damaged
 
+spec fn copies_read() -> Int {
+  Connector.read_block.calls.count(call => call.result is some(some(_)))
+}
+
+spec fn copies_with(at: Offset, bit: Bit) -> Int {
+  Connector.read_block.calls.count(
+    call => call.result is some(some(block)) and bit_of(block[at], bit) == 1
+  )
+}
+
+spec fn is_majority(block: Block) -> Bool {
+  every at: Offset {
+    every bit: Bit {
+      (bit_of(block[at], bit) == 1) == (2 * copies_with(at, bit) > copies_read())
+    }
+  }
+}
+
+spec fn has_no_intact_copy() -> Bool {
+  every Connector.read_block returned answer {
+    if answer is some(block) { not is_intact(block) }
+  }
+}
+
 // The votes start afresh at each call, so none are left over from another projector.
 pub fn read_intact_block() -> Reading fails Unreadable {
   claim if succeeds { is_intact(result.block) }
+
+  // The block is the last copy, or else the majority of the copies that this call read.
+  claim if succeeds {
+    result.reads == Connector.read_block.calls.size
+      and if result.is_repaired {
+        is_majority(result.block) and has_no_intact_copy()
+      } else {
+        last Connector.read_block returned some(result.block)
+      }
+  }
+
+  // It only gives up if neither a copy nor their majority is intact.
+  claim (fails :silent) == Connector.read_block never returned some(_)
+  claim if fails { has_no_intact_copy() }
+  claim if fails :damaged {
+    any block: Block { is_majority(block) and not is_intact(block) }
+  }
+
   claim Connector.read_block.calls.size <= max_reads
   claim if fails { Connector.read_block.calls.size == max_reads }
   claim terminates
@@ -59,6 +147,15 @@ pub fn read_intact_block() -> Reading fails Unreadable {
   var votes = Votes {}
   for earlier_reads in 0..max_reads {
     invariant votes.copies <= earlier_reads
+    invariant votes.copies == copies_read()
+    invariant (votes.copies == 0) == Connector.read_block never returned some(_)
+    invariant every at: Offset {
+      every bit: Bit {
+        votes.count(at, bit) == copies_with(at, bit) and votes.count(at, bit) <= votes.copies
+      }
+    }
+
+    invariant votes.copies == 0 or not is_intact(votes.majority())
 
     reads = earlier_reads + 1
     block = Connector.read_block() else continue
@@ -70,5 +167,6 @@ pub fn read_intact_block() -> Reading fails Unreadable {
   }
 
   if votes.copies == 0 { fail :silent }
+  prove is_majority(votes.majority())
   fail :damaged
 }

@@ -77,3 +77,16 @@ test "a projector that never answers is reported as silent" {
   Connector.cable.lost_answers = 1.0
   expect read_intact_block() fails :silent
 }
+
+test "one damaged copy among lost ones is reported as damage, and not as silence" {
+  Connector.cable.lost_answers = 1.0
+  Connector.read_block.answer_next(flipped(20, 1))
+  expect read_intact_block() fails :damaged
+}
+
+test "the last read's vote can still repair the block" {
+  // A tie counts as 0, so this damages a bit that should be 1.
+  for _ in 0..max_reads / 2 { Connector.read_block.answer_next(flipped(0, 8)) }
+  for at in 1..=max_reads / 2 + 1 { Connector.read_block.answer_next(flipped(at, 1)) }
+  expect read_intact_block() == Reading { block: good, reads: max_reads, is_repaired: true }
+}
