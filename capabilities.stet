@@ -74,8 +74,43 @@ pub fn is_intact(block: Block) -> Bool {
   block.load_le32(checksum_at) == crc.crc32(0, block[..checksum_at])
 }
 
+// These two have their numbers from the layout above, and share no constants with the code.
+spec fn first_flaw(block: Block) -> BadBlock? {
+  if block.load_le32(124) != crc.crc32(0, block[..124]) { return :checksum }
+  if [block[0], block[1], block[2], block[3]] != ['H', 'A', 'L', 'L'] { return :magic }
+  if block[16] > 3 { return :rate }
+  if block[17] is not 1 | 2 | 4 { return :lanes }
+  if block[18] > 15 { :mode_count } else { none }
+}
+
+spec fn is_entry(block: Block, index: Int, entry: Mode?) -> Bool {
+  if not 0 <= index < min(block[18], 15) { return entry is none }
+  at = 19 + 7 * index
+  width = block.load_le16(at)
+  height = block.load_le16(at + 2)
+  refresh = block.load_le16(at + 4)
+  depth = block[at + 6]
+  match entry {
+    some(mode) => mode.width == width
+      and mode.height == height
+      and mode.refresh == refresh
+      and mode.depth == depth
+    none => width < 64 or height < 64 or refresh < 1000 or not 6 <= depth <= 16
+  }
+}
+
 pub fn decode(block: Block) -> Abilities fails BadBlock {
   claim if succeeds { is_intact(block) }
+  claim if fails problem { problem == first_flaw(block) } else { first_flaw(block) is none }
+
+  // The abilities are what the block says. No mode is made up, and no usable one is left out.
+  claim if succeeds {
+    result.id == block.load_le64(4)
+      and result.max_pixel_clock_khz == block.load_le32(12)
+      and Int(result.rate) == block[16]
+      and result.lanes == block[17]
+      and every index, entry in result.modes { is_entry(block, index, entry) }
+  }
 
   if not is_intact(block) { fail :checksum }
   if not block.starts_with(magic) { fail :magic }

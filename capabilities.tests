@@ -61,6 +61,21 @@ test "an unusable entry is counted, and the others are kept" {
   expect abilities.modes[0] is none and abilities.modes[1] == sample.modes[1]
 }
 
+test "an entry is usable up to each limit, and not beyond it" {
+  (at, least) = each((0, u16(64)), (2, u16(64)), (4, u16(1000)))
+  for value in [least - 1, least] {
+    var block = encode(sample)
+    block.store_le16(entries_at + at, value)
+    seal(edit block)
+    expect decode(block).unusable_entries == if value < least { 1 } else { 0 }
+  }
+
+  for depth in u8(0)..=0xff {
+    abilities = decode(sample_with(entries_at + 6, depth))
+    expect abilities.unusable_entries == if 6 <= depth <= 16 { 0 } else { 1 }
+  }
+}
+
 test "entries beyond the count are ignored" {
   expect decode(sample_with(count_at, 1)).modes[1] is none
 }
