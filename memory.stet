@@ -36,6 +36,18 @@ pub fn Memory.recall(self, id: u64) -> Hints {
 // Records a successful handshake. A new projector displaces the one that was used longest ago.
 pub fn Memory.remember(edit self, id: u64, link: Link, trials: Trials) {
   claim @recall(id).link == link
+  claim every at, entry in trials {
+    if entry is some(trial) and trial.fault != :silent {
+      @recall(id).strengths[at] == trial.strengths
+    } else {
+      @recall(id).strengths[at] == (old self).recall(id).strengths[at]
+    }
+  }
+
+  // Another projector's hints are kept whole or forgotten, and never mixed with these.
+  claim every other: u64 {
+    other == id or @recall(other) == (old self).recall(other) or @recall(other) == Hints {}
+  }
 
   var hints = Hints { ..@recall(id), link }
   for at, entry in trials {

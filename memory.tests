@@ -35,3 +35,15 @@ test "it keeps the sixteen projectors that were used most recently" (visits: Lis
     expect memory.recall(id).link == model.first_where(visit => visit.0 == id).map(visit => visit.1)
   }
 }
+
+test "each of sixteen projectors keeps its own strengths, whichever bits of their ids differ" {
+  shift = each(0, 30, 60)
+  var memory = Memory()
+  for number in 0..16 {
+    memory.remember(u64(number) << shift, :low_x4, trial_of(:low_x4, [number; 4]))
+  }
+
+  for number in 0..16 {
+    expect memory.recall(u64(number) << shift).strengths[Int(Link.low_x4)] == [number; 4]
+  }
+}
