@@ -26,6 +26,9 @@ pub spec fn is_ruled_out(abilities: Abilities, trials: Trials, mode: Mode) -> Bo
 }
 
 pub spec fn nothing_better(abilities: Abilities, trials: Trials, chosen: Mode?) -> Bool {
+  // Driver.connect only passes this fact along, and its proof gets lost if it looks inside.
+  opaque
+
   every entry in abilities.modes {
     if entry is some(mode) {
       (chosen is some(shown) and not mode.outranks(shown)) or is_ruled_out(abilities, trials, mode)
