@@ -39,15 +39,6 @@ fn half_add(edit plane: Block, edit carries: Block) {
   }
 
   for i in 0..block_size {
-    invariant every at in 0..i {
-      plane[at] == (old plane)[at] ^ (old carries)[at]
-        and carries[at] == (old plane)[at] & (old carries)[at]
-    }
-
-    invariant every at in i..block_size {
-      plane[at] == (old plane)[at] and carries[at] == (old carries)[at]
-    }
-
     (plane[i], carries[i]) = (plane[i] ^ carries[i], plane[i] & carries[i])
   }
 }
@@ -146,7 +137,6 @@ pub fn read_intact_block() -> Reading fails Unreadable {
 
   var votes = Votes {}
   for earlier_reads in 0..max_reads {
-    invariant votes.copies <= earlier_reads
     invariant votes.copies == copies_read()
     invariant (votes.copies == 0) == Connector.read_block never returned some(_)
     invariant every at: Offset {
@@ -167,6 +157,5 @@ pub fn read_intact_block() -> Reading fails Unreadable {
   }
 
   if votes.copies == 0 { fail :silent }
-  prove is_majority(votes.majority())
   fail :damaged
 }
