@@ -39,6 +39,12 @@ test "links that carry no mode aren't tried" with Connector = hall_with(modern, 
   expect outcome.picture is none and tried(outcome) == [:ultra_x4, :high_x4]
 }
 
+test "any remembered link goes first in a tie" with Connector = hall_with(modern, Cable(2)) {
+  link = each(Link.all)
+  outcome = train_best_link(Abilities { ..modern, modes: mode_entries([vga]) }, Hints { link })
+  expect tried(outcome) == [link]
+}
+
 test "a silent projector uses up every probe" with Connector = hall_with(modern, Cable(2)) {
   Connector.cable.lost_answers = 1.0
   expect train_best_link(modern).picture is none

@@ -103,7 +103,14 @@ pub fn Driver.connect(edit self) -> Connection fails NoPicture uses Connector {
       or any decode failed found { found == problem }
   }
 
+  // Training starts from this projector's hints, and only a success changes what's remembered.
+  claim before train_best_link(abilities, hints) { hints == (old @memory).recall(abilities.id) }
+  claim if succeeds {
+    @memory.recall(result.report.abilities.id).link == result.link
+  }
+
   claim if fails { identical(self, old self) }
+
   claim Connector.read_block.calls.size <= 15
   claim Connector.probe.calls.size <= 192
   claim terminates
