@@ -109,6 +109,7 @@ pub fn decode(block: Block) -> Abilities fails BadBlock {
       and result.max_pixel_clock_khz == block.load_le32(12)
       and Int(result.rate) == block[16]
       and result.lanes == block[17]
+      and result.unusable_entries == result.modes[..block[18]].count(entry => entry is none)
       and every index, entry in result.modes { is_entry(block, index, entry) }
   }
 
