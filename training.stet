@@ -72,6 +72,7 @@ fn Search.next(self, signal: Signal) -> Search? {
   }
 }
 
+// A second search means that the first dropped every strength.
 spec fn Search.times_dropped(self, strength: Strength) -> Int {
   (if @is_second { 1 } else { 0 }) + (if @low <= strength <= @high { 0 } else { 1 })
 }
