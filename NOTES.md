@@ -24,3 +24,4 @@
 - Settings are remembered for the 16 projectors that most recently gave a picture, by their ids, and only for as long as the Driver is kept. A failed handshake changes nothing that's remembered.
 - Pulling the plug during a handshake ends it with `replugged`, even if the same projector comes back. The next `poll` or `connect` starts afresh.
 - While the picture is sound, `poll` doesn't look for a better one, since training blanks the screen.
+- A lane that's wrongly reported as locked can start a bad picture. The next `poll` finds that it isn't locked, and trains again.

@@ -54,16 +54,24 @@ In the simulator a read takes 4 ms and a probe 5 ms, so no handshake takes over 
 
 ## What's proved
 These hold whatever the projector answers and whatever has been remembered, as long as the Connector's operations return.
-- The mode that's sent is the highest-ranked one that the projector supports and the trained link carries. No two modes tie, and bandwidth is compared without rounding.
-- A picture is only started after a probe in which every lane of its link locked.
-- A better mode is only given up when every link that could carry it has been tried and has failed, or when it's beyond the projector. Each such mode has a reason, which agrees with the block and with how training went.
-- A handshake ends within 15 reads and 192 probes, and the driver's own code can't panic.
-- The mode comes from a block that was read in this handshake and passed its checksum, and the plug count was the same before the first read as after the last probe. So a replaced projector doesn't inherit a mode list, provided that the hardware counts every plugging and stops the picture when the plug is pulled.
-- A timing has the mode's size, its refresh to within a kilohertz of pixel clock, and at least 460 µs between frames.
+- **The mode.** The one that's sent is the highest-ranked that the projector supports and the trained link carries. The ranking is as above, no two modes tie, and bandwidth is compared without rounding. A better mode is only given up when every link that could carry it has been tried and has failed, or when it's beyond the projector.
+- **The picture.** It's only started after a probe in which the projector said that every lane of its link had locked. It's off during training, and the `Connection` has the mode and the link that were used.
+- **The end.** A handshake ends within 15 reads and 192 probes. Nothing in `connect`, `poll`, a report or their texts can panic (proved.stet). That leaves out the Connector's provider, and the simulator does panic if it's misused.
+- **Swaps.** The mode comes from a block that was read in this handshake. The plug count is taken before the first read, and again after the last read, the last probe and the start of the picture. The handshake fails with `replugged` exactly when those differ. So a replaced projector doesn't inherit a mode list, provided that the hardware counts every plugging and stops the picture when the plug is pulled.
+- **The block.** It's only believed if it passes its checksum, and it's either one copy or the copies' bit-by-bit majority. Reading only fails after 15 reads, if no copy is intact and nor is the majority of them all. The abilities are what the block's bytes say, and a block is only refused for a flaw that it has.
+- **Training.** A link's fault agrees with the projector's answers on that link. A lane is only blamed once each of its strengths has been ruled out twice, so one wrong answer can't be the cause. That the lanes then lock before the probes run out is only tested.
+- **Reasons.** `rejections` has each better mode once, best first, with a reason that agrees with the block and with how training went. A failed link that it names is the least that could have carried the mode. The words for each reason are only tested.
+- **Memory.** Training is given what was remembered for this projector's id, and a failed handshake changes nothing that's remembered. Remembering one projector may forget another's settings, but never alters them.
+- **`poll`.** If the hardware says that the picture is locked, it makes no other call to the hardware. Otherwise it calls `connect` once, and passes on its result or failure.
+- **Timings.** A timing has the mode's size, its refresh to within a kilohertz of pixel clock, and at least 460 µs between frames.
+
+The proofs take the projector at its word. They can't rule out a lane that's wrongly reported as locked, or damage that happens to pass a CRC-32.
 
 ## What's only tested
-- The definitions that those proofs use: the order of the ranking, what a projector supports, the checksum and the block's layout. They're compared with known values, and whole handshakes with a plain model.
-- That voting repairs a block. It's compared with a plain count, and tried with one bit in twenty flipped.
-- That training finds a strength whenever one would lock, even after one wrong answer, and that a fault names the right lane. A cable that keeps losing or garbling answers can fail a link that might have worked.
-- That remembered settings shorten the next handshake, and that the list of rejections is complete and in order.
-- `poll`, and the simulator. The driver has never been run on real hardware.
+- The definitions that those proofs use: what a projector supports, the links' rates and the CRC-32 itself. They're compared with known values, and whole handshakes with a plain model. So are a timing's porches and syncs, and the blocks that `encode` writes.
+- That training locks whenever some strength would do, even after one wrong answer. It's tried with each lane wrong alone, for every range of working strengths and every remembered strength. A cable that keeps losing or garbling answers can fail a link that might have worked.
+- That 15 reads are enough for a noisy cable. It's tried with one bit in twenty flipped.
+- That remembered settings shorten the next handshake, that the remembered link goes first in a tie, and which projector is forgotten when the memory is full.
+- The text of every failure, fault and rejection.
+- That `poll` mends a lost picture, or one that was started on a false lock.
+- The simulator. The driver has never been run on real hardware.
