@@ -1,5 +1,5 @@
 import ./capabilities { Abilities, mode_entries }
-import ./connector { Signal }
+import ./connector { Signal, Signals, Strengths }
 import ./samples { aging, deep_ultra_hd, full_hd, hall_with, modern, slow_ultra_hd, vga, wxga }
 import ./simulator { Cable, Hall, Projector, Window }
 
@@ -221,6 +221,33 @@ test "one wrong answer doesn't cost a link whose remembered strength is at eithe
   _ = driver.connect()
   Connector.probe.answer_next([Signal.locked, wrong, :locked, :locked])
   expect driver.connect().link == :ultra_x4
+}
+
+// Reports lane 0 as too weak in these probes, which are counted from 1.
+type Dropouts { in_probes: List<Int>, probes: Int = 0 }
+
+Dropouts is Connector {
+  forward plug, read_block, show, blank, is_locked
+
+  fn probe(edit self, link: Link, strengths: Strengths) -> Signals? {
+    @probes += 1
+    var signals = try Connector.probe(link, strengths)
+    if @in_probes.has(@probes) { signals[0] = :too_weak }
+    signals
+  }
+}
+
+test "a lane that has locked isn't blamed for two dropouts, and doesn't cost the picture" {
+  // Lane 0 locks in the first probe, and then has to wait for the others.
+  var windows = [Window { weakest: 15, strongest: 15 }; 4]
+  windows[0] = Window { weakest: 7, strongest: 7 }
+  Connector.cable = Cable { windows: [windows; 4] }
+  Connector.plug_in(Projector(Abilities { ..modern, rate: :high }))
+
+  var driver = Driver()
+  connection = with Connector = Dropouts { in_probes: [2, 7] } { driver.connect() }
+  expect connection.report.rejections() == []
+  expect Connector.screen() == :picture(deep_ultra_hd)
 }
 
 test "polling mends a picture that was started on a false lock" {
