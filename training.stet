@@ -100,6 +100,10 @@ spec fn was_answered(lane: Lane, strength: Int, signal: Signal) -> Bool {
   }
 }
 
+spec fn has_ever_locked(lane: Lane) -> Bool {
+  any Connector.probe(_, _) returned some(signals) { signals[lane] == :locked }
+}
+
 // Whether the projector's answers were as a fault's text says.
 spec fn really_happened(fault: Fault) -> Bool {
   match fault {
@@ -137,6 +141,11 @@ internal fn train(link: Link, hint: Strengths?) -> Trial uses Connector {
   // be the cause.
   claim if result.fault is some(:too_weak(lane) | :too_strong(lane) | :no_window(lane)) {
     lane < link.lanes and every strength: Strength { times_ruled_out(lane, strength) >= 2 }
+  }
+
+  // A lane that has been seen to work is never blamed, however many other answers were wrong.
+  claim if result.fault is some(:too_weak(lane) | :too_strong(lane) | :no_window(lane)) {
+    not has_ever_locked(lane)
   }
 
   claim before Connector.probe(probed, _) { probed == link }
