@@ -17,6 +17,7 @@
 ## Other rules that a user would notice
 - A narrower link uses the lowest-numbered lanes, so a cable whose lane 0 is dead gives no picture.
 - Of the links that give the same picture, the remembered one is tried first, then the one with more bandwidth, and then the slower rate.
+- A lane that has locked once is searched until the link's probes run out. If the link still fails, the reason names no lane.
 - A link that could carry none of the projector's modes isn't tried.
 - A listed mode that's beyond the projector's own pixel clock isn't used.
 - A mode entry with impossible numbers is left out and counted in `unusable_entries`, and the other modes are still used. An impossible header gives no picture.

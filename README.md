@@ -59,7 +59,7 @@ These hold whatever the projector answers and whatever has been remembered, as l
 - **The end.** A handshake ends within 15 reads and 192 probes. Nothing in `connect`, `poll`, a report or their texts can panic (proved.stet). That leaves out the Connector's provider, and the simulator does panic if it's misused.
 - **Swaps.** The mode comes from a block that was read in this handshake. The plug count is taken before the first read, and again after the last read, the last probe and the start of the picture. The handshake fails with `replugged` exactly when those differ. So a replaced projector doesn't inherit a mode list, provided that the hardware counts every plugging and stops the picture when the plug is pulled.
 - **The block.** It's only believed if it passes its checksum, and it's either one copy or the copies' bit-by-bit majority. Reading only fails after 15 reads, if no copy is intact and nor is the majority of them all. The abilities are what the block's bytes say, and a block is only refused for a flaw that it has.
-- **Training.** A link's fault agrees with the projector's answers on that link. A lane is only blamed once each of its strengths has been ruled out twice, so one wrong answer can't be the cause. That the lanes then lock before the probes run out is only tested.
+- **Training.** A link's fault agrees with the projector's answers on that link. A lane is only blamed if it never locked on that link and each of its strengths has been ruled out twice, so one wrong answer can't be the cause. Two can. That the lanes then lock before the probes run out is only tested.
 - **Reasons.** `rejections` has each better mode once, best first, with a reason that agrees with the block and with how training went. A failed link that it names is the least that could have carried the mode. The words for each reason are only tested.
 - **Memory.** Training is given what was remembered for this projector's id, and a failed handshake changes nothing that's remembered. Remembering one projector may forget another's settings, but never alters them.
 - **`poll`.** If the hardware says that the picture is locked, it makes no other call to the hardware. Otherwise it calls `connect` once, and passes on its result or failure.

@@ -8,7 +8,8 @@ must only panic explicitly
 import ./connector { Connector, Signal, Strength, Strengths, max_strength }
 import ./links { Link, max_lanes }
 
-// A search takes at most six probes, and a lane gets two searches. The rest are for lost answers.
+// A search takes at most six probes, and a lane gets two searches. The rest are for lost answers,
+// and for more searches of a lane that has locked.
 pub const max_probes = 16
 pub type ProbeCount = Int where 0 <= it <= max_probes
 
@@ -39,13 +40,16 @@ type Search {
 
   // The answer is probably beside the first guess, so the next step is of one and not a halving.
   is_near: Bool,
-  is_second: Bool = false,
+  is_repeat: Bool = false,
+
+  // Whether the lane has locked, in this search or an earlier one.
+  has_locked: Bool = false,
 } where low <= strength <= high
 
 // Returns the search after the projector's answer, or none if no strength is left to try.
 fn Search.narrowed(self, signal: Signal) -> Search? {
   match signal {
-    :locked => self
+    :locked => Search { ..self, has_locked: true }
     :too_weak => {
       if @strength == @high { return none }
       low = @strength + 1
@@ -63,18 +67,19 @@ fn Search.narrowed(self, signal: Signal) -> Search? {
 
 // A worn cable can give a wrong answer, which may rule out the right strength. So a search that
 // runs out is begun again from where it ended, which takes only a probe or two if it was right.
+// A lane that has locked is known to have a window, so it's searched until the probes run out.
 fn Search.next(self, signal: Signal) -> Search? {
   if @narrowed(signal) is some(search) { return search }
-  if @is_second {
+  if @is_repeat and not @has_locked {
     none
   } else {
-    Search { strength: @strength, is_near: true, is_second: true }
+    Search { strength: @strength, is_near: true, is_repeat: true, has_locked: @has_locked }
   }
 }
 
-// A second search means that the first dropped every strength.
+// A repeat means that an earlier search dropped every strength.
 spec fn Search.times_dropped(self, strength: Strength) -> Int {
-  (if @is_second { 1 } else { 0 }) + (if @low <= strength <= @high { 0 } else { 1 })
+  (if @is_repeat { 1 } else { 0 }) + (if @low <= strength <= @high { 0 } else { 1 })
 }
 
 fn lane_fault(lane: Lane, strength: Strength, signal: Signal) -> Fault {
@@ -168,6 +173,7 @@ internal fn train(link: Link, hint: Strengths?) -> Trial uses Connector {
       }
     }
 
+    invariant every lane in 0..link.lanes { searches[lane].has_locked == has_ever_locked(lane) }
     invariant has_answered == Connector.probe returned some(_)
     invariant every lane in 0..max_lanes {
       (searches[lane].low == 0 or was_answered(lane, searches[lane].low - 1, :too_weak))

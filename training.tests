@@ -134,6 +134,13 @@ test "one lane's wrong answer never costs the link, for any window and any remem
   }
 }
 
+test "a lane that locks once and never again uses up the probes, and isn't blamed" {
+  Connector.cable = cable_of([only(16), only(5), only(5), only(5)])
+  Connector.probe.answer_next([Signal.locked, :too_strong, :too_strong, :too_strong])
+  trial = train(:high_x4, none)
+  expect trial.fault == :unsettled and trial.probes == max_probes
+}
+
 test "lost answers are asked for again, until the probes run out" {
   Connector.cable = cable_of([only(7); max_lanes])
   for _ in 1..max_probes { Connector.probe.answer_next(none) }
