@@ -1,5 +1,6 @@
 import ./capabilities { Abilities, mode_entries }
 import ./connector { Signal, Signals, Strengths }
+import ./modes { Depth }
 import ./samples { aging, deep_ultra_hd, full_hd, hall_with, modern, slow_ultra_hd, vga, wxga }
 import ./simulator { Cable, Hall, Projector, Window }
 
@@ -147,6 +148,39 @@ test "a swap before any call but the first two is reported, even as the picture 
     hall.plug_in_after(earlier_calls, replacement)
     with Connector = edit hall { expect fresh.connect() fails :replugged }
     expect hall.screen() == :dark
+  }
+}
+
+// Hardware that counts each plugging and stops the picture when the plug is pulled, but keeps its
+// link settings, and so will start a picture for whatever is plugged in next.
+type KeepsSettings { settings: (Link, Strengths)? = none }
+
+KeepsSettings is Connector {
+  forward plug, read_block, blank, is_locked
+
+  fn probe(edit self, link: Link, strengths: Strengths) -> Signals? {
+    @settings = (link, strengths)
+    Connector.probe(link, strengths)
+  }
+
+  fn show(self, timing: Timing, depth: Depth) {
+    if @settings is some((link, strengths)) { _ = Connector.probe(link, strengths) }
+    Connector.show(timing, depth)
+  }
+}
+
+test "a replacement isn't left with the old mode, even if the hardware has started it" {
+  twin = Abilities { ..modern, modes: mode_entries([wxga]) }
+  for calls in 0..50 {
+    var hall = hall_with(modern, Cable(30)), driver = Driver()
+    hall.plug_in_after(calls, Projector(twin))
+    with Connector = edit hall, Connector = KeepsSettings {} {
+      for _ in 0..50 {
+        _ = driver.poll() catch :replugged { none }
+      }
+    }
+
+    expect hall.screen() == :picture(wxga)
   }
 }
 
