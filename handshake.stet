@@ -77,6 +77,11 @@ pub fn Driver.connect(edit self) -> Connection fails NoPicture uses Connector {
   claim Connector.show.calls.size <= 1
   claim if fails and not fails :replugged { Connector.blank called and Connector.show never called }
 
+  // No failure leaves a picture running, since `poll` would take it for a sound one.
+  claim if fails {
+    Connector.blank called and after Connector.show(_, _) returned _ { Connector.blank called }
+  }
+
   // The result says what was shown.
   claim if succeeds {
     is_best(result.report.abilities, result.link, result.mode)
