@@ -55,9 +55,9 @@ In the simulator a read takes 4 ms and a probe 5 ms, so no handshake takes over 
 ## What's proved
 These hold whatever the projector answers and whatever has been remembered, as long as the Connector's operations return.
 - **The mode.** The one that's sent is the highest-ranked that the projector supports and the trained link carries. The ranking is as above, no two modes tie, and bandwidth is compared without rounding. A better mode is only given up when every link that could carry it has been tried and has failed, or when it's beyond the projector.
-- **The picture.** It's only started after a probe in which the projector said that every lane of its link had locked. It's off during training, and the `Connection` has the mode and the link that were used.
+- **The picture.** It's only started after a probe in which the projector said that every lane of its link had locked. It's off during training and after any failure, and the `Connection` has the mode and the link that were used.
 - **The end.** A handshake ends within 15 reads and 192 probes. Nothing in `connect`, `poll`, a report or their texts can panic (proved.stet). That leaves out the Connector's provider, and the simulator does panic if it's misused.
-- **Swaps.** The mode comes from a block that was read in this handshake. The plug count is taken before the first read, and again after the last read, the last probe and the start of the picture. The handshake fails with `replugged` exactly when those differ. So a replaced projector doesn't inherit a mode list, provided that the hardware counts every plugging and stops the picture when the plug is pulled.
+- **Swaps.** The mode comes from a block that was read in this handshake. The plug count is taken before the first read, and again after the last read, the last probe and the start of the picture. The handshake fails with `replugged` exactly when those differ. So a replaced projector isn't left with the old one's mode, provided that the hardware counts every plugging and stops the picture when the plug is pulled. If the swap comes just as the picture starts, the driver stops it two calls later. Only the hardware can keep it from starting at all, as connector.stet asks.
 - **The block.** It's only believed if it passes its checksum, and it's either one copy or the copies' bit-by-bit majority. Reading only fails after 15 reads, if no copy is intact and nor is the majority of them all. The abilities are what the block's bytes say, and a block is only refused for a flaw that it has.
 - **Training.** A link's fault agrees with the projector's answers on that link. A lane is only blamed if it never locked on that link and each of its strengths has been ruled out twice, so one wrong answer can't be the cause. Two can. That the lanes then lock before the probes run out is only tested.
 - **Reasons.** `rejections` has each better mode once, best first, with a reason that agrees with the block and with how training went. A failed link that it names is the least that could have carried the mode. The words for each reason are only tested.

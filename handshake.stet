@@ -71,11 +71,11 @@ pub fn Driver.connect(edit self) -> Connection fails NoPicture uses Connector {
   claim after Connector.probe(_, _) returned _ { Connector.plug called }
   claim after Connector.show(_, _) returned _ { Connector.plug called }
 
-  // The picture is off during training, and once it's started, the link is left alone.
+  // The picture is off during training, and once it's started, it's only stopped for a swap.
   claim before Connector.probe(_, _) { Connector.blank called and Connector.show never called }
-  claim before Connector.blank { Connector.show never called }
+  claim before Connector.blank { Connector.show never called or has_plug_changed() }
   claim Connector.show.calls.size <= 1
-  claim if fails and not fails :replugged { Connector.blank called and Connector.show never called }
+  claim if fails and not fails :replugged { Connector.show never called }
 
   // No failure leaves a picture running, since `poll` would take it for a sound one.
   claim if fails {
@@ -140,7 +140,12 @@ pub fn Driver.connect(edit self) -> Connection fails NoPicture uses Connector {
   picture = outcome.picture else fail :no_link(report)
   timing = picture.mode.timing()
   Connector.show(timing, picture.mode.depth)
-  check_plug(plug)
+  check_plug(plug) catch problem {
+    // The picture may have been started for the new projector, in the old one's mode.
+    Connector.blank()
+    fail problem
+  }
+
   @memory.remember(abilities.id, picture.link, outcome.trials)
   Connection { mode: picture.mode, timing, link: picture.link, report }
 }
