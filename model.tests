@@ -111,6 +111,18 @@ test "through any changes, the picture is the best that the hall allows" (
   }
 }
 
+test "of two modes with one timing, the screen has the better, however they're listed" {
+  lesser = Mode { width: 64, height: 64, refresh: 65_527, depth: 6 }
+  better = Mode { ..lesser, refresh: 65_528 }
+  expect lesser.timing() == better.timing()
+
+  var driver = Driver(), hall = Hall(Cable(2))
+  modes = mode_entries(each([lesser, better], [better, lesser]))
+  hall.plug_in(Projector(Abilities { ..modern, modes }))
+  with Connector = edit hall { expect driver.connect().mode == better }
+  expect hall.screen() == :picture(better)
+}
+
 test "with nothing changed, the second handshake is no longer than the first" (seed: u64) {
   var rng = random.new(seed), driver = Driver(), hall = Hall(any_cable(edit rng), seed)
   hall.plug_in(Projector(any_abilities(edit rng)))
