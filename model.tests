@@ -111,6 +111,20 @@ test "through any changes, the picture is the best that the hall allows" (
   }
 }
 
+test "any projector that a block can describe gets the best picture" (
+  abilities: Abilities,
+  seed: u64,
+) {
+  var rng = random.new(seed), driver = Driver(), hall = Hall(any_cable(edit rng), seed)
+  hall.plug_in(Projector(abilities))
+  chosen = with Connector = edit hall {
+    some(driver.connect().mode) catch :no_link(_) { none }
+  }
+
+  expect chosen == best_picture(abilities, hall.cable)
+  expect hall.screen() == if chosen is some(mode) { Screen.picture(mode) } else { Screen.dark }
+}
+
 test "of two modes with one timing, the screen has the better, however they're listed" {
   lesser = Mode { width: 64, height: 64, refresh: 65_527, depth: 6 }
   better = Mode { ..lesser, refresh: 65_528 }
