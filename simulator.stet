@@ -99,14 +99,13 @@ pub fn Hall.screen(self) -> Screen {
   video = @video else return :dark
   if not @is_link_sound() { return :garbled }
 
-  for entry in projector.abilities.modes {
-    if entry is some(mode) and mode.timing() == video.timing and mode.depth == video.depth {
-      is_shown = projector.abilities.supports_mode(mode) and settings.link.carries(mode)
-      return if is_shown { :picture(mode) } else { :garbled }
-    }
-  }
+  listed = projector.abilities.modes.filter_map(entry => entry)
+  matches = listed.filter(mode => mode.timing() == video.timing and mode.depth == video.depth)
 
-  :garbled
+  // Close refreshes can round to the same timing, which then counts as the better mode.
+  sent = matches.max_by(mode => mode.refresh) else return :garbled
+  is_shown = projector.abilities.supports_mode(sent) and settings.link.carries(sent)
+  if is_shown { :picture(sent) } else { :garbled }
 }
 
 fn Hall.is_link_sound(self) -> Bool {
