@@ -285,9 +285,11 @@ test "a lane that has locked isn't blamed for two dropouts, and doesn't cost the
 }
 
 test "polling mends a picture that was started on a false lock" {
+  // The hall never sees a probe whose answer is set, so this gives it that probe's settings.
+  _ = Connector.probe(:ultra_x4, [7; 4])
   Connector.probe.answer_next([Signal.locked; 4])
   var driver = Driver()
-  expect driver.connect().link == :ultra_x4 and Connector.screen() != :picture(deep_ultra_hd)
+  expect driver.connect().link == :ultra_x4 and Connector.screen() == :garbled
   expect driver.poll()?.link == :medium_x4
   expect Connector.screen() == :picture(slow_ultra_hd)
 }
