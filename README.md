@@ -42,19 +42,19 @@ demo/main.stet goes through a lecturer's day, with failures and a swap. Build it
 | `report.why_not(mode)` | Gives the reason for one mode. |
 | `mode.timing()` | Works out the porches, syncs and pixel clock. |
 
-To drive other hardware, provide the six operations of the port in connector.stet. The block's layout is at the top of capabilities.stet.
+To drive other hardware, provide the six operations of the port in connector.stet. They may block, as `io.File.read_exact` does, but the compiler refuses one that waits, as `tasks.sleep` and `io.read` do. The block's layout is at the top of capabilities.stet.
 
 ## How it works
 1. **Reading.** The block is read up to 15 times, until one copy, or the copies' bit-by-bit majority, passes its CRC-32.
 2. **Ranking.** More pixels win, then a faster refresh, then deeper color, then the wider picture.
 3. **Training.** There are 12 links: 1, 2 or 4 lanes at 1620, 2700, 5400 or 8100 Mb/s, of which 80% carries the picture. Those that would give the best mode go first. Each gets up to 16 probes, in which every lane searches for its own strength.
-4. **Remembering.** After a success, the next handshake with that projector starts each search where it ended. That takes one probe on a good cable, and about two more for each better link that still fails.
+4. **Remembering.** After a success, the next handshake with that projector starts each search where it ended. That takes one probe on a good cable, and about two more for each better link that still fails, or 16 if it gets no answers.
 
 In the simulator a read takes 4 ms and a probe 5 ms, so no handshake takes over 1.02 s. The driver's own work in the longest one was timed at about 3 µs.
 
 ## What's proved
 These hold whatever the projector answers and whatever has been remembered, as long as the Connector's operations return.
-- **The mode.** The one that's sent is the highest-ranked that the projector supports and the trained link carries. The ranking is as above, no two modes tie, and bandwidth is compared without rounding. A better mode is only given up when every link that could carry it has been tried and has failed, or when it's beyond the projector.
+- **The mode.** The one that's sent is the highest-ranked that the projector supports and the trained link carries. The ranking is as above, no two modes tie, and bandwidth is compared without rounding, at the pixel clock that's sent, which is a whole number of kilohertz. A better mode is only given up when every link that could carry it has been tried and has failed, or when it's beyond the projector.
 - **The picture.** It's only started after a probe in which the projector said that every lane of its link had locked. It's off during training and after any failure, and the `Connection` has the mode and the link that were used.
 - **The end.** A handshake ends within 15 reads and 192 probes. Nothing in `connect`, `poll`, a report or their texts can panic (proved.stet). That leaves out the Connector's provider, and the simulator does panic if it's misused.
 - **Swaps.** The mode comes from a block that was read in this handshake. The plug count is taken before the first read, and again after the last read, the last probe and the start of the picture. The handshake fails with `replugged` exactly when those differ. So a replaced projector isn't left with the old one's mode, provided that the hardware counts every plugging and stops the picture when the plug is pulled. If the swap comes just as the picture starts, the driver stops it two calls later. Only the hardware can keep it from starting at all, as connector.stet asks.
@@ -69,7 +69,7 @@ The proofs take the projector at its word. They can't rule out a lane that's wro
 
 ## What's only tested
 - The definitions that those proofs use: what a projector supports, the links' rates and the CRC-32 itself. They're compared with known values, and whole handshakes with a plain model. So are a timing's porches and syncs, and the blocks that `encode` writes.
-- That training locks whenever some strength would do, even after one wrong answer. It's tried with each lane wrong alone, for every range of working strengths and every remembered strength. A cable that keeps losing or garbling answers can fail a link that might have worked.
+- That training locks whenever some strength would do, even after one wrong answer. It's tried with each lane wrong alone, for every range of working strengths and every remembered strength. A cable that keeps losing or garbling answers can fail a link that might have worked, and does so more often if the remembered settings are another cable's.
 - That 15 reads are enough for a noisy cable. It's tried with one bit in twenty flipped.
 - That remembered settings shorten the next handshake, that the remembered link goes first in a tie, and which projector is forgotten when the memory is full.
 - The text of every failure, fault and rejection.

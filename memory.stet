@@ -1,5 +1,6 @@
 // Remembers what worked with each projector. These are only hints about where training should
-// start, and they hold no modes, so a stale one or a shared id costs a few probes and nothing more.
+// start, and they hold no modes. A stale one or a shared id costs a few probes, and on a noisy
+// cable that can cost a link.
 
 must only panic explicitly
 
