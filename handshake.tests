@@ -1,7 +1,10 @@
 import ./capabilities { Abilities, mode_entries }
 import ./connector { Signal, Signals, Strengths }
 import ./modes { Depth }
-import ./samples { aging, deep_ultra_hd, full_hd, hall_with, modern, slow_ultra_hd, vga, wxga }
+import ./samples {
+  Switcher, aging, deep_ultra_hd, full_hd, hall_with, hd, lecture, modern, slow_ultra_hd, ultra_hd,
+  vga, wxga,
+}
 import ./simulator { Cable, Hall, Projector, Window }
 
 with Connector = hall_with(modern, Cable(30))
@@ -182,6 +185,41 @@ test "a replacement isn't left with the old mode, even if the hardware has start
 
     expect hall.screen() == :picture(wxga)
   }
+}
+
+test "a replacement gets its own mode at the next poll, even if the lanes stay locked" {
+  var hall = hall_with(lecture, Cable(10)), switcher = Switcher {}, driver = Driver()
+  with Connector = edit hall, Connector = edit switcher { expect driver.connect().mode == ultra_hd }
+
+  hall.plug_in(Projector(Abilities { ..lecture, modes: mode_entries([hd]) }))
+  with Connector = edit hall, Connector = edit switcher {
+    expect driver.poll()?.mode == hd
+
+    before =
+      (Connector.read_block.calls.size, Connector.probe.calls.size, Connector.blank.calls.size)
+    expect driver.poll() is none
+    expect (Connector.read_block.calls.size, Connector.probe.calls.size, Connector.blank.calls.size)
+      == before
+  }
+
+  expect hall.screen() == :picture(hd)
+}
+
+test "polling stops the picture for an empty socket, even if the lanes stay locked" {
+  var hall = hall_with(lecture, Cable(10)), switcher = Switcher {}, driver = Driver()
+  with Connector = edit hall, Connector = edit switcher { _ = driver.connect() }
+
+  hall.plug_in(none)
+  with Connector = edit hall, Connector = edit switcher { expect driver.poll() fails :unplugged }
+  expect switcher.sent is none
+}
+
+test "a new driver doesn't trust the picture that it finds running"
+    with Connector = hall_with(lecture, Cable(10)) {
+  var earlier = Driver(), driver = Driver()
+  _ = earlier.connect()
+  expect driver.poll()?.mode == ultra_hd
+  expect driver.poll() is none
 }
 
 test "a bad block isn't blamed on the projector that has since been plugged in" {

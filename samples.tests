@@ -1,7 +1,8 @@
-// Projectors and modes that several files' tests share.
+// Projectors, modes and hardware that several files' tests share.
 
 import ./capabilities { Abilities, mode_entries }
-import ./modes { Mode }
+import ./connector { Connector }
+import ./modes { Depth, Mode, Timing }
 import ./simulator { Cable, Hall, Projector }
 
 pub const deep_ultra_hd = Mode { width: 3840, height: 2160, refresh: 6000, depth: 10 }
@@ -9,6 +10,7 @@ pub const ultra_hd = Mode { width: 3840, height: 2160, refresh: 6000 }
 pub const slow_ultra_hd = Mode { width: 3840, height: 2160, refresh: 3000 }
 pub const full_hd = Mode { width: 1920, height: 1080, refresh: 6000 }
 pub const wxga = Mode { width: 1280, height: 800, refresh: 6000 }
+pub const hd = Mode { width: 1280, height: 720, refresh: 6000 }
 pub const xga = Mode { width: 1024, height: 768, refresh: 6000 }
 pub const vga = Mode { width: 640, height: 480, refresh: 6000 }
 
@@ -19,6 +21,8 @@ pub const modern = Abilities {
   lanes: 4,
   modes: mode_entries([full_hd, vga, deep_ultra_hd, slow_ultra_hd, ultra_hd]),
 }
+
+pub const lecture = Abilities { ..modern, modes: mode_entries([ultra_hd, slow_ultra_hd, full_hd]) }
 
 // It has no mode in common with the modern one.
 pub const aging = Abilities {
@@ -33,4 +37,23 @@ pub fn hall_with(abilities: Abilities, cable: Cable, seed: u64 = 0) -> Hall {
   var hall = Hall(cable, seed)
   hall.plug_in(Projector(abilities))
   hall
+}
+
+// Hardware that keeps sending, and stays locked, when the plug changes.
+pub data Switcher { sent: Timing? = none, has_lock: Bool = false }
+
+pub Switcher is Connector {
+  forward plug, read_block, probe
+
+  fn show(edit self, timing: Timing, depth: Depth) {
+    self = Switcher { sent: timing, has_lock: true }
+    Connector.show(timing, depth)
+  }
+
+  fn blank(edit self) {
+    self = Switcher {}
+    Connector.blank()
+  }
+
+  fn is_locked(self) -> Bool { @has_lock }
 }
