@@ -7,7 +7,7 @@ import ./connector { Connector }
 import ./handshake { Driver }
 import ./links { Rate }
 import ./modes { Mode }
-import ./samples { modern }
+import ./samples { Switcher, modern }
 import ./simulator { Cable, Hall, Projector, Screen, Window }
 
 const lane_rates = [1_620_000_000, 2_700_000_000, 5_400_000_000, 8_100_000_000]
@@ -108,6 +108,61 @@ test "through any changes, the picture is the best that the hall allows" (
     modes = ranked(abilities)
     better = modes[..modes.find_where(mode => mode == best) else modes.size]
     expect report.rejections().map(rejection => rejection.mode) == better
+  }
+}
+
+type Event = replace | replug | unplug | lose_lock | restart_driver | yield_to_another | poll
+
+// The calls that hold up or interrupt a picture.
+fn disturbances() -> Int {
+  Connector.read_block.calls.size + Connector.probe.calls.size + Connector.blank.calls.size
+}
+
+test "behind a switcher, a poll connects exactly when the picture can't be trusted" (
+  seed: u64,
+  events: List<Event>,
+) {
+  var rng = random.new(seed), driver = Driver(), switcher = Switcher {}
+  var abilities = any_abilities(edit rng), hall = Hall(Cable(10))
+  var is_plugged = false, is_trusted = false
+  for event in [Event.replug, :poll] + events + [Event.poll, :poll] {
+    was_trusted = is_trusted
+    is_trusted = false
+    match event {
+      :replace | :replug => {
+        if event == :replace { abilities = any_abilities(edit rng) }
+        hall.plug_in(Projector(abilities))
+        is_plugged = true
+      }
+      :unplug => {
+        hall.plug_in(none)
+        is_plugged = false
+      }
+      :lose_lock => switcher.has_lock = false
+      :restart_driver => driver = Driver()
+
+      // This driver's handshake fails, and another's starts a picture, with the plug untouched.
+      :yield_to_another => {
+        hall.cable.lost_answers = 1.0
+        with Connector = edit hall, Connector = edit switcher { expect driver.connect() fails _ }
+        hall.cable.lost_answers = 0.0
+        var other = Driver()
+        with Connector = edit hall, Connector = edit switcher {
+          _ = other.connect() catch _ {}
+        }
+      }
+      :poll => {
+        before = disturbances()
+        is_left_alone = with Connector = edit hall, Connector = edit switcher {
+          (driver.poll() is none) catch _ { false }
+        }
+
+        best = if is_plugged { best_picture(abilities, hall.cable) } else { none }
+        expect switcher.sent == best.map(mode => mode.timing())
+        expect is_left_alone == was_trusted and (disturbances() == before) == was_trusted
+        is_trusted = best is not none
+      }
+    }
   }
 }
 
