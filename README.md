@@ -37,7 +37,7 @@ demo/main.stet goes through a lecturer's day, with failures and a swap. Build it
 | Call | What it does |
 |-|-|
 | `driver.connect()` | Does a whole handshake and starts the picture, or fails with a `NoPicture` that says why. Keep the same driver, since it holds the remembered settings. |
-| `driver.poll()` | Connects if there's no sound picture, and otherwise returns none. Call it from time to time, which also retries after a failure. |
+| `driver.poll()` | Returns none if this driver started the picture, its lanes are locked and the plug count hasn't changed. Otherwise it connects. Call it from time to time, which also retries after a failure. |
 | `report.rejections()` | Lists the modes that outrank the chosen one, each with its reason. The failure `:no_link` has a report too. |
 | `report.why_not(mode)` | Gives the reason for one mode. |
 | `mode.timing()` | Works out the porches, syncs and pixel clock. |
@@ -57,12 +57,12 @@ These hold whatever the projector answers and whatever has been remembered, as l
 - **The mode.** The one that's sent is the highest-ranked that the projector supports and the trained link carries. The ranking is as above, no two modes tie, and bandwidth is compared without rounding, at the pixel clock that's sent, which is a whole number of kilohertz. A better mode is only given up when every link that could carry it has been tried and has failed, or when it's beyond the projector.
 - **The picture.** It's only started after a probe in which the projector said that every lane of its link had locked. It's off during training and after any failure, and the `Connection` has the mode and the link that were used.
 - **The end.** A handshake ends within 15 reads and 192 probes. Nothing in `connect`, `poll`, a report or their texts can panic (proved.stet). That leaves out the Connector's provider, and the simulator does panic if it's misused.
-- **Swaps.** The mode comes from a block that was read in this handshake. The plug count is taken before the first read, and again after the last read, the last probe and the start of the picture. The handshake fails with `replugged` exactly when those differ. So a replaced projector isn't left with the old one's mode, provided that the hardware counts every plugging and stops the picture when the plug is pulled. If the swap comes just as the picture starts, the driver stops it two calls later. Only the hardware can keep it from starting at all, as connector.stet asks.
+- **Swaps.** The mode comes from a block that was read in this handshake. The plug count is taken before the first read, and again after the last read, the last probe and the start of the picture. The handshake fails with `replugged` exactly when those differ. So a replaced projector doesn't keep the old one's mode past the next `poll`, provided that the hardware counts every plugging. If the swap comes just as the picture starts, the driver stops it two calls later. Only the hardware can stop it sooner, as connector.stet says.
 - **The block.** It's only believed if it passes its checksum, and it's either one copy or the copies' bit-by-bit majority. Reading only fails after 15 reads, if no copy is intact and nor is the majority of them all. The abilities are what the block's bytes say, and a block is only refused for a flaw that it has.
 - **Training.** A link's fault agrees with the projector's answers on that link. A lane is only blamed if it never locked on that link and each of its strengths has been ruled out twice, so one wrong answer can't be the cause. Two can. That the lanes then lock before the probes run out is only tested.
 - **Reasons.** `rejections` has each better mode once, best first, with a reason that agrees with the block and with how training went. A failed link that it names is the least that could have carried the mode. The words for each reason are only tested.
 - **Memory.** Training is given what was remembered for this projector's id, and a failed handshake changes nothing that's remembered. Remembering one projector may forget another's settings, but never alters them.
-- **`poll`.** If the hardware says that the picture is locked, it makes no other call to the hardware. Otherwise it calls `connect` once, and passes on its result or failure.
+- **`poll`.** It leaves the picture alone exactly when the lanes are locked, this driver's latest handshake succeeded, and the plug count is still that handshake's. It then makes no read, probe or blank. Otherwise it calls `connect` once, and passes on its result or failure.
 - **Timings.** A timing has the mode's size, its refresh to within a kilohertz of pixel clock, and at least 460 µs between frames.
 
 The proofs take the projector at its word. They can't rule out a lane that's wrongly reported as locked, or damage that happens to pass a CRC-32.

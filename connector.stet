@@ -32,8 +32,9 @@ pub port Connector {
   // settings until the next probe. The picture must be off.
   probe(link: Link, strengths: Strengths) -> Signals?
 
-  // Starts the picture, with the latest probe's settings. The hardware must stop it when the plug
-  // is pulled, and not start it on a link that hasn't been probed since.
+  // Starts the picture, with the latest probe's settings. Unless the hardware stops it when the
+  // plug is pulled, and won't start it on a link that hasn't been probed since, a replacement is
+  // sent the old mode until the driver next looks at the plug.
   show(timing: Timing, depth: Depth)
 
   // Stops the picture.

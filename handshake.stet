@@ -34,9 +34,18 @@ NoPicture is Shown {
 }
 
 // A driver remembers link settings, but no modes. Each handshake reads those from the projector.
-pub type Driver { memory: Memory }
+pub type Driver {
+  memory: Memory,
 
-pub fn Driver.new() -> Driver { Driver { memory: Memory() } }
+  // The plug count when this driver started its picture, or none if it has no picture running.
+  picture_plug: Plug? = none,
+}
+
+pub fn Driver.new() -> Driver {
+  claim result.picture_plug is none
+
+  Driver { memory: Memory() }
+}
 
 // Stops any picture, does a whole handshake, and starts the best picture that it can.
 pub fn Driver.connect(edit self) -> Connection fails NoPicture uses Connector {
@@ -77,7 +86,7 @@ pub fn Driver.connect(edit self) -> Connection fails NoPicture uses Connector {
   claim Connector.show.calls.size <= 1
   claim if fails and not fails :replugged { Connector.show never called }
 
-  // No failure leaves a picture running, since `poll` would take it for a sound one.
+  // No failure leaves a picture running.
   claim if fails {
     Connector.blank called and after Connector.show(_, _) returned _ { Connector.blank called }
   }
@@ -114,13 +123,20 @@ pub fn Driver.connect(edit self) -> Connection fails NoPicture uses Connector {
     @memory.recall(result.report.abilities.id).link == result.link
   }
 
-  claim if fails { identical(self, old self) }
+  claim if fails { identical(@memory, old @memory) }
+
+  // What `poll` compares is the plug that the picture's mode was read from.
+  claim (@picture_plug is none) == fails
+  claim if succeeds {
+    every Connector.plug returned plug { plug == @picture_plug }
+  }
 
   claim Connector.read_block.calls.size <= 15
   claim Connector.probe.calls.size <= 192
   claim terminates
 
   Connector.blank()
+  @picture_plug = none
   plug = Connector.plug() else fail :unplugged
   reading = read_intact_block() catch problem {
     check_plug(plug)
@@ -146,24 +162,44 @@ pub fn Driver.connect(edit self) -> Connection fails NoPicture uses Connector {
     fail problem
   }
 
+  @picture_plug = plug
   @memory.remember(abilities.id, picture.link, outcome.trials)
   Connection { mode: picture.mode, timing, link: picture.link, report }
 }
 
-// Returns none if the picture is fine, and otherwise connects. Call it from time to time, or when
-// the plug or the link changes.
+// Returns none if this driver's picture is still locked and the plug hasn't changed, and otherwise
+// connects. Call it from time to time, or when the plug or the link changes.
 pub fn Driver.poll(edit self) -> Connection? fails NoPicture uses Connector {
-  // It leaves a sound picture alone, and otherwise does just what `connect` does.
-  claim never uses Connector except [Connector.is_locked, Driver.connect]
+  // It only leaves alone a locked picture that it started, for the plug that's still there.
+  claim if succeeds and result is none {
+    Connector.is_locked returned true
+      and (after Connector.is_locked returned _ { Connector.plug called })
+      and last Connector.plug returned some(plug)
+      and plug == old @picture_plug
+      and identical(self, old self)
+  }
+
+  // It never disturbs such a picture, and otherwise does just what `connect` does.
+  claim before Driver.connect {
+    Connector.is_locked returned false
+      or (old @picture_plug) is none
+      or any Connector.plug returned plug { plug != old @picture_plug }
+  }
+
+  claim never uses Connector except [Connector.is_locked, Connector.plug, Driver.connect]
   claim Connector.is_locked.calls.size == 1
-  claim Driver.connect.calls.size == if Connector.is_locked returned true { 0 } else { 1 }
-  claim (succeeds and result is none) == Connector.is_locked returned true
+  claim Driver.connect.calls.size == if succeeds and result is none { 0 } else { 1 }
   claim if succeeds and result is some(connection) { Driver.connect returned connection }
   claim if fails problem {
     any Driver.connect failed cause { cause == problem }
   }
 
-  if Connector.is_locked() { none } else { @connect() }
+  // The plug comes last, so that a swap between the two calls is noticed.
+  if Connector.is_locked() and @picture_plug is some(plug) and Connector.plug() == plug {
+    return none
+  }
+
+  @connect()
 }
 
 spec fn is_from_this_call(report: Report) -> Bool {
