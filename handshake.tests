@@ -1,4 +1,4 @@
-import ./capabilities { Abilities, mode_entries }
+import ./capabilities { Abilities, Block, mode_entries }
 import ./connector { Signal, Signals, Strengths }
 import ./modes { Depth }
 import ./samples {
@@ -268,6 +268,51 @@ test "a long cable's failures are checked again, but quickly" {
 
   // Three links fail before one locks.
   expect first.report.probes() == 3 * 6 + 2 and again.report.probes() == 3 * 2 + 1
+}
+
+test "a quiet cable connects promptly, and sooner the second time" {
+  var driver = Driver(), hall = hall_with(lecture, Cable(10))
+  with Connector = edit hall {
+    _ = driver.connect()
+    expect driver.connect().report.probes() == 1
+  }
+
+  driver = Driver()
+  var probes = List<Int>()
+  for _ in 0..2 {
+    hall = hall_with(lecture, Cable(30))
+    connection = with Connector = edit hall { driver.connect() }
+    expect connection.mode == slow_ultra_hd and hall.elapsed < 500ms
+    probes.push(connection.report.probes())
+  }
+
+  expect probes[1] < probes[0]
+}
+
+// Loses every answer but that of the 15th read. The hall still gets each call, and counts its time.
+type Slowest { reads: Int = 0 }
+
+Slowest is Connector {
+  forward plug, show, blank, is_locked
+
+  fn read_block(edit self) -> Block? {
+    @reads += 1
+    block = Connector.read_block()
+    if @reads == 15 { block } else { none }
+  }
+
+  fn probe(self, link: Link, strengths: Strengths) -> Signals? {
+    _ = Connector.probe(link, strengths)
+    none
+  }
+}
+
+test "a last-minute block and no answer to any probe still end within 3 seconds" {
+  // With a mode that every link carries, all 12 are tried.
+  var hall = hall_with(each(lecture, modern), Cable(10)), driver = Driver()
+  with Connector = edit hall, Connector = Slowest {} { expect driver.connect() fails :no_link(_) }
+  expect Connector.read_block.calls.size == 15
+  expect hall.elapsed <= 3s and hall.screen() == :dark
 }
 
 test "the remembered link goes first when no other gives a better picture" {

@@ -43,6 +43,17 @@ test "a fault names the lane and what's wrong with it" {
   expect train(:high_x4, none).fault == :no_window(3)
 }
 
+test "of two bad lanes, the one that first runs out of strengths twice is named" {
+  Connector.cable = cable_of([Window { weakest: 8, strongest: 7 }, only(16), only(5), only(5)])
+  expect train(:high_x4, none).fault == :no_window(0)
+
+  // It's named the next time too, since the other's search is left where it was then.
+  Connector.cable = cable_of([only(16), only(16), only(5), only(5)])
+  first = train(:high_x4, [0, 15, 5, 5])
+  expect first.fault == :too_weak(1) and first.strengths == [8, 15, 5, 5]
+  expect train(:high_x4, first.strengths).fault == :too_weak(1)
+}
+
 test "a right hint takes one probe, and one that's off by one takes two" {
   Connector.cable = cable_of([only(2), only(12), only(9), only(0)])
   expect train(:high_x4, [2, 12, 9, 0]).probes == 1
