@@ -1,0 +1,30 @@
+// Counts the handshakes that miss the best mode when one answer in ten drops out.
+
+import ./connector { Connector }
+import ./handshake { Driver }
+import ./modes { Mode }
+import ./samples { hall_with, lecture, slow_ultra_hd, ultra_hd }
+import ./simulator { Cable }
+
+fn noisy(meters: u8) -> Cable { Cable { ..Cable(meters), dropouts: 0.1 } }
+
+// Each handshake starts from a copy of this driver.
+fn misses_in_5000(driver: Driver, meters: u8, best: Mode) -> Int {
+  var misses = 0
+  for seed in u64(0)..5000 {
+    var same = copy driver
+    mode = with Connector = hall_with(lecture, noisy(meters), seed) {
+      some(same.connect().mode) catch _ { none }
+    }
+
+    if mode != best { misses += 1 }
+  }
+
+  misses
+}
+
+test "a fresh driver misses the best mode in at most 1% of handshakes" {
+  set_time_limit(120s)
+  (meters, best) = each((u8(20), ultra_hd), (u8(30), slow_ultra_hd))
+  expect misses_in_5000(Driver(), meters, best) <= 50
+}
