@@ -367,6 +367,16 @@ test "a lane that has locked isn't blamed for two dropouts, and doesn't cost the
   expect Connector.screen() == :picture(deep_ultra_hd)
 }
 
+test "six dropouts don't cost the picture when a longer cable is remembered"
+    with Connector = hall_with(lecture, Cable(70)) {
+  var driver = Driver()
+  expect driver.connect().mode == full_hd
+
+  Connector.cable = Cable(10)
+  connection = with Connector = Dropouts { in_probes: [1, 2, 3, 4, 5, 6] } { driver.connect() }
+  expect connection.mode == ultra_hd and connection.report.rejections() == []
+}
+
 test "polling mends a picture that was started on a false lock" {
   // The hall never sees a probe whose answer is set, so this gives it that probe's settings.
   _ = Connector.probe(:ultra_x4, [7; 4])

@@ -28,3 +28,11 @@ test "a fresh driver misses the best mode in at most 1% of handshakes" {
   (meters, best) = each((u8(20), ultra_hd), (u8(30), slow_ultra_hd))
   expect misses_in_5000(Driver(), meters, best) <= 50
 }
+
+test "so does one that remembers the same cable, or 70 m" {
+  set_time_limit(120s)
+  (meters, best) = each((u8(20), ultra_hd), (u8(30), slow_ultra_hd))
+  var driver = Driver()
+  with Connector = hall_with(lecture, Cable(each(meters, 70))) { _ = driver.connect() }
+  expect misses_in_5000(driver, meters, best) <= 50
+}
