@@ -1,7 +1,9 @@
 // Counts the handshakes that miss the best mode when one answer in ten drops out.
 
 import ./connector { Connector }
+import ./fallback { train_best_link }
 import ./handshake { Driver }
+import ./memory { Hints }
 import ./modes { Mode }
 import ./samples { hall_with, lecture, slow_ultra_hd, ultra_hd }
 import ./simulator { Cable }
@@ -35,4 +37,19 @@ test "so does one that remembers the same cable, or 70 m" {
   var driver = Driver()
   with Connector = hall_with(lecture, Cable(each(meters, 70))) { _ = driver.connect() }
   expect misses_in_5000(driver, meters, best) <= 50
+}
+
+test "the 1% holds on every length of cable, whatever is remembered" (hints: Hints, seed: u64) {
+  set_time_limit(120s)
+  for meters in [u8(3), 10, 20, 30, 50] {
+    best = if meters < 30 { ultra_hd } else { slow_ultra_hd }
+    var misses = 0
+    with Connector = hall_with(lecture, noisy(meters), seed) {
+      for _ in 0..300 {
+        if train_best_link(lecture, hints).picture?.mode != best { misses += 1 }
+      }
+    }
+
+    expect misses <= 3
+  }
 }

@@ -142,10 +142,10 @@ internal fn train(link: Link, hint: Strengths?) -> Trial uses Connector {
       }
   }
 
-  // A lane is only blamed once every strength has been ruled out twice, so one wrong answer can't
-  // be the cause.
+  // A lane is only blamed once every strength has been ruled out eight times, so seven wrong answers
+  // can't be the cause, wherever the search began.
   claim if result.fault is some(:too_weak(lane) | :too_strong(lane) | :no_window(lane)) {
-    lane < link.lanes and every strength: Strength { times_ruled_out(lane, strength) >= 2 }
+    lane < link.lanes and every strength: Strength { times_ruled_out(lane, strength) >= 8 }
   }
 
   // A lane that has been seen to work is never blamed, however many other answers were wrong.
