@@ -4,25 +4,25 @@
 - **May two drivers take turns with one connector?** The Connector doesn't say who started a picture. So a driver takes the running one for its own if its latest handshake succeeded and the plug count hasn't changed, even if another driver has restarted the picture since. That picture is still for the same projector. Telling them apart would take a seventh operation.
 - **How are modes ranked?** The spec doesn't say. Here more pixels win, then a faster refresh, then deeper color, then the wider picture. So 4K at 30 Hz beats 1080p at 60 Hz, which suits slides better than video.
 - **What if the capability block can't be repaired?** Here there's no picture, and the failure says why. Guessing at a "safe" mode could send one that the projector doesn't support.
-- **May remembered settings cost picture quality?** Here they can, on a noisy cable. Links that would give a better picture are checked again at each connection, but from where their searches last ended, even if those failed. On a new cable that takes longer than a fresh search, and two dropouts at the start can end it. On 10 m of cable that drops one answer in ten, a driver that remembered 70 m missed the best mode in 9% of handshakes, and a fresh one in 2%. Remembering only the links that locked would avoid most of that, but a known 30 m cable would take 19 probes and not 7.
-- **How much noise must be put up with?** Here a handshake gets 15 reads and 16 probes a link, lost answers included, so that it ends in about a second. On 30 m of cable, a fresh driver missed the best mode in 2% of handshakes with one dropout in twenty, 8% with one in ten, and 3% with seven answers in ten lost. The reason may then blame a sound lane, and `poll` keeps the lesser picture. With one bit in ten flipped, 1% of blocks couldn't be repaired. More attempts would help, and would lengthen the worst wait.
 - **Should a lock be confirmed?** Here one probe is believed, so after a false "locked", `connect` succeeds with a garbled screen until the next `poll`. A second probe would catch most of those, but would fail more links on a cable with dropouts.
 - **Which pixel clock is compared exactly?** Here it's the one that's sent, which is rounded down to a whole kilohertz. So 994x814 at 60 Hz fits 1 lane at 1620 Mb/s, which carries 54,000 kHz, though exactly 60 Hz would need 54,000.72 kHz. Rounding up would refuse it.
 - **Must the driver work real hardware?** The spec asks only for a simulated projector, so the Connector's operations aren't declared to wait, and a provider can block but can't sleep. Letting it would add timeouts to each operation's result.
 
 ## Rules that must always hold
 1. I get the highest-ranked mode that both the projector and the trained link support. Bandwidth is compared exactly, so a mode that just fits is used, and one that's a bit over isn't.
-2. The handshake always ends within a fixed number of attempts, whatever the projector answers.
+2. The handshake always ends within a fixed number of attempts, and within 3 simulated seconds, whatever the projector answers.
 3. A replaced projector never inherits the previous one's mode list, even if it's swapped in the middle of a handshake. It never keeps the previous one's mode past the next `poll`, even if the lanes stay locked.
 4. A capability block that fails its checksum is never believed.
 5. A picture is only sent over a link whose lanes have all locked, and a failed handshake leaves none running.
-6. Remembered settings save me time, and never stop a better picture from being tried.
-7. When I don't get a better mode, I'm told the true reason.
+6. Remembered settings save me time, and never stop a better picture from being tried. On a quiet cable, I get the same mode whatever is remembered.
+7. When I don't get a better mode, I'm told the true reason. Noise that's heavier than rule 8's may get a sound lane blamed.
+8. With one dropout in ten, at most 1% of handshakes miss the best mode, on cables of 3, 10, 20, 30 and 50 m, whatever is remembered.
 
 ## Other rules that a user would notice
 - A narrower link uses the lowest-numbered lanes, so a cable whose lane 0 is dead gives no picture.
 - Of the links that give the same picture, the remembered one is tried first, then the one with more bandwidth, and then the slower rate.
 - A lane that has locked once is searched until the link's probes run out. If the link still fails, the reason names no lane.
+- Of a link's bad lanes, the reason names the first whose search has failed twice.
 - A link that could carry none of the projector's modes isn't tried.
 - A listed mode that's beyond the projector's own pixel clock isn't used.
 - A mode entry with impossible numbers is left out and counted in `unusable_entries`, with no rejection, and the other modes are still used. An impossible header gives no picture.

@@ -47,19 +47,33 @@ To drive other hardware, provide the six operations of the port in connector.ste
 ## How it works
 1. **Reading.** The block is read up to 15 times, until one copy, or the copies' bit-by-bit majority, passes its CRC-32.
 2. **Ranking.** More pixels win, then a faster refresh, then deeper color, then the wider picture.
-3. **Training.** There are 12 links: 1, 2 or 4 lanes at 1620, 2700, 5400 or 8100 Mb/s, of which 80% carries the picture. Those that would give the best mode go first. Each gets up to 16 probes, in which every lane searches for its own strength.
-4. **Remembering.** After a success, the next handshake with that projector starts each search where it ended. That takes one probe on a good cable, and about two more for each better link that still fails, or 16 if it gets no answers.
+3. **Training.** There are 12 links: 1, 2 or 4 lanes at 1620, 2700, 5400 or 8100 Mb/s, of which 80% carries the picture. Those that would give the best mode go first. Each gets up to 48 probes, in which every lane searches for its own strength. A lane is given up after eight searches in which it never locked.
+4. **Remembering.** After a success, the next handshake with that projector starts each search where it ended. That takes one probe on a good cable, and 8 more for each better link that's still too weak or too strong, 16 if a lane has no window, or 48 if it gets no answers.
 
-In the simulator a read takes 4 ms and a probe 5 ms, so no handshake takes over 1.02 s. The driver's own work in the longest one was timed at about 3 µs.
+In the simulator a read takes 4 ms and a probe 5 ms, so no handshake takes over 2.94 s. The driver's own work in the longest one was timed at about 13 µs. A quiet 30 m cable takes 194 ms, and 129 ms once it's remembered.
+
+## How much noise it stands
+A dropout is a lane's being reported as too weak, whatever it's really like. With one in ten, at most 1% of handshakes miss the best mode, whatever is remembered. **Heavier noise can cost a mode or blame a sound lane,** and `poll` keeps the lesser picture.
+
+These are the handshakes that missed the best mode, out of 5,000 (seeds 0 to 4,999), for a fresh driver and for one that remembers 70 m. The projector has 4 lanes at 8100 Mb/s, and lists 3840x2160 at 60 and 30 Hz and 1920x1080 at 60 Hz.
+
+| Dropouts | 3 m | 10 m | 20 m | 30 m | 50 m |
+|-|-|-|-|-|-|
+| 1 in 10 | 0 / 0 | 0 / 0 | 0 / 0 | 0 / 0 | 0 / 0 |
+| 2 in 10 | 0 / 1 | 0 / 0 | 86 / 33 | 125 / 122 | 0 / 0 |
+| 3 in 10 | 130 / 396 | 60 / 168 | 1,220 / 916 | 1,662 / 1,761 | 0 / 0 |
+| 5 in 10 | 3,898 / 4,413 | 3,284 / 3,978 | 4,467 / 4,560 | 4,585 / 4,850 | 311 / 318 |
+
+In those runs no trial blamed a sound lane at one dropout in ten. At two in ten one did in up to 76 handshakes, and at three in ten in up to 1,503, both on 3 m with 70 m remembered. With no dropouts and seven answers in ten lost, 26 to 28 handshakes missed the best mode.
 
 ## What's proved
 These hold whatever the projector answers and whatever has been remembered, as long as the Connector's operations return.
 - **The mode.** The one that's sent is the highest-ranked that the projector supports and the trained link carries. The ranking is as above, no two modes tie, and bandwidth is compared without rounding, at the pixel clock that's sent, which is a whole number of kilohertz. A better mode is only given up when every link that could carry it has been tried and has failed, or when it's beyond the projector.
 - **The picture.** It's only started after a probe in which the projector said that every lane of its link had locked. It's off during training and after any failure, and the `Connection` has the mode and the link that were used.
-- **The end.** A handshake ends within 15 reads and 192 probes. Nothing in `connect`, `poll`, a report or their texts can panic (proved.stet). That leaves out the Connector's provider, and the simulator does panic if it's misused.
+- **The end.** A handshake ends within 15 reads and 576 probes. Nothing in `connect`, `poll`, a report or their texts can panic (proved.stet). That leaves out the Connector's provider, and the simulator does panic if it's misused.
 - **Swaps.** The mode comes from a block that was read in this handshake. The plug count is taken before the first read, and again after the last read, the last probe and the start of the picture. The handshake fails with `replugged` exactly when those differ. So a replaced projector doesn't keep the old one's mode past the next `poll`, provided that the hardware counts every plugging. If the swap comes just as the picture starts, the driver stops it two calls later. Only the hardware can stop it sooner, as connector.stet says.
 - **The block.** It's only believed if it passes its checksum, and it's either one copy or the copies' bit-by-bit majority. Reading only fails after 15 reads, if no copy is intact and nor is the majority of them all. The abilities are what the block's bytes say, and a block is only refused for a flaw that it has.
-- **Training.** A link's fault agrees with the projector's answers on that link. A lane is only blamed if it never locked on that link and each of its strengths has been ruled out twice, so one wrong answer can't be the cause. Two can. That the lanes then lock before the probes run out is only tested.
+- **Training.** A link's fault agrees with the projector's answers on that link. A lane is only blamed if it never locked on that link and each of its strengths has been ruled out eight times, so seven wrong answers can't be the cause. Eight can. That the lanes then lock before the probes run out is only tested.
 - **Reasons.** `rejections` has each better mode once, best first, with a reason that agrees with the block and with how training went. A failed link that it names is the least that could have carried the mode. The words for each reason are only tested.
 - **Memory.** Training is given what was remembered for this projector's id, and a failed handshake changes nothing that's remembered. Remembering one projector may forget another's settings, but never alters them.
 - **`poll`.** It leaves the picture alone exactly when the lanes are locked, this driver's latest handshake succeeded, and the plug count is still that handshake's. It then makes no read, probe or blank. Otherwise it calls `connect` once, and passes on its result or failure.
@@ -69,7 +83,9 @@ The proofs take the projector at its word. They can't rule out a lane that's wro
 
 ## What's only tested
 - The definitions that those proofs use: what a projector supports, the links' rates and the CRC-32 itself. They're compared with known values, and whole handshakes with a plain model. So are a timing's porches and syncs, and the blocks that `encode` writes.
-- That training locks whenever some strength would do, even after one wrong answer. It's tried with each lane wrong alone, for every range of working strengths and every remembered strength. A cable that keeps losing or garbling answers can fail a link that might have worked, and does so more often if the remembered settings are another cable's.
+- That training locks whenever some strength would do, even after one wrong answer. It's tried with each lane wrong alone, for every range of working strengths and every remembered strength.
+- The 1% at one dropout in ten. It's tried with 5,000 seeds on 20 and 30 m, and on all five lengths with generated settings in the memory.
+- That the most reads and probes come to under 3 seconds in the simulator.
 - That 15 reads are enough for a noisy cable. It's tried with one bit in twenty flipped.
 - That remembered settings shorten the next handshake, that the remembered link goes first in a tie, and which projector is forgotten when the memory is full.
 - The text of every failure, fault and rejection.

@@ -48,5 +48,5 @@ test "any remembered link goes first in a tie" with Connector = hall_with(modern
 test "a silent projector uses up every probe" with Connector = hall_with(modern, Cable(2)) {
   Connector.cable.lost_answers = 1.0
   expect train_best_link(modern).picture is none
-  expect Connector.probe.calls.size == 192
+  expect Connector.probe.calls.size == 576
 }

@@ -132,7 +132,7 @@ pub fn Driver.connect(edit self) -> Connection fails NoPicture uses Connector {
   }
 
   claim Connector.read_block.calls.size <= 15
-  claim Connector.probe.calls.size <= 192
+  claim Connector.probe.calls.size <= 576
   claim terminates
 
   Connector.blank()

@@ -114,7 +114,7 @@ test "a swap at any moment of the handshake never passes on the old modes" {
   twin = Abilities { ..modern, modes: mode_entries([wxga]) }
   replacement = each(twin, aging)
   var refusals = 0
-  for calls in 0..50 {
+  for calls in 0..68 {
     var hall = hall_with(modern, Cable { ..Cable(30), bit_errors: 0.01 }), driver = Driver()
     hall.plug_in_after(calls, Projector(replacement))
     with Connector = edit hall {
@@ -131,7 +131,7 @@ test "a swap at any moment of the handshake never passes on the old modes" {
     expect hall.screen() == :picture(wxga)
   }
 
-  expect 20 < refusals < 45
+  expect 38 < refusals < 63
 }
 
 test "a swap before any call but the first two is reported, even as the picture starts" {
@@ -174,7 +174,7 @@ KeepsSettings is Connector {
 
 test "a replacement isn't left with the old mode, even if the hardware has started it" {
   twin = Abilities { ..modern, modes: mode_entries([wxga]) }
-  for calls in 0..50 {
+  for calls in 0..68 {
     var hall = hall_with(modern, Cable(30)), driver = Driver()
     hall.plug_in_after(calls, Projector(twin))
     with Connector = edit hall, Connector = KeepsSettings {} {
@@ -267,7 +267,7 @@ test "a long cable's failures are checked again, but quickly" {
   expect again.mode == first.mode
 
   // Three links fail before one locks.
-  expect first.report.probes() == 3 * 6 + 2 and again.report.probes() == 3 * 2 + 1
+  expect first.report.probes() == 3 * 12 + 2 and again.report.probes() == 3 * 8 + 1
 }
 
 test "a quiet cable connects promptly, and sooner the second time" {

@@ -1,6 +1,5 @@
 // Remembers what worked with each projector. These are only hints about where training should
-// start, and they hold no modes. A stale one or a shared id costs a few probes, and on a noisy
-// cable that can cost a link.
+// start, and they hold no modes. A stale one or a shared id costs a few probes.
 
 must only panic explicitly
 

@@ -203,9 +203,7 @@ test "with nothing changed, the second handshake is no longer than the first" (s
   }
 }
 
-test "whatever the noise, a picture is sound and a handshake takes about a second at most" (
-  seed: u64,
-) {
+test "whatever the noise, a picture is sound and a handshake takes under 3 seconds" (seed: u64) {
   var rng = random.new(seed), driver = Driver(), hall = Hall(any_cable(edit rng), seed)
   hall.cable.bit_errors = rng.float() * 0.15
   hall.cable.lost_answers = rng.float()
@@ -216,7 +214,7 @@ test "whatever the noise, a picture is sound and a handshake takes about a secon
   }
 
   expect hall.screen() == screen
-  expect hall.elapsed <= 1020ms
+  expect hall.elapsed <= 2940ms
 }
 
 // Nothing provides the Connector here, so its answers are generated.
@@ -225,5 +223,5 @@ test "a projector that answers nonsense can't keep the driver busy" (_seed: u8) 
   Connector.read_block.answer_next(capabilities.encode(modern))
   var driver = Driver()
   _ = driver.connect() catch _ {}
-  expect 1 <= Connector.probe.calls.size <= 192
+  expect 1 <= Connector.probe.calls.size <= 576
 }

@@ -8,9 +8,13 @@ must only panic explicitly
 import ./connector { Connector, Signal, Strength, Strengths, max_strength }
 import ./links { Link, max_lanes }
 
-// A search takes at most six probes, and a lane gets two searches. The rest are for lost answers,
-// and for more searches of a lane that has locked.
-pub const max_probes = 16
+// A lane that never locks is blamed when this many searches have failed. One wrong answer can spoil
+// a search, and at either end of the range that one answer is the whole search.
+const max_searches = 8
+
+// On a quiet cable those take at most 20 probes. The rest are for wrong and lost answers, and are
+// few enough that 12 silent links and the block's reads fit in 3 seconds.
+pub const max_probes = 48
 pub type ProbeCount = Int where 0 <= it <= max_probes
 
 pub type Lane = Int where 0 <= it < max_lanes
@@ -32,6 +36,8 @@ Fault is Shown {
 // How training went. The strengths are those that locked, or else where the searches ended.
 pub data Trial { strengths: Strengths, probes: ProbeCount, fault: Fault? }
 
+type FailureCount = Int where 0 <= it < max_searches
+
 // The strengths from `low` to `high` haven't been ruled out for this lane.
 type Search {
   strength: Strength,
@@ -40,7 +46,9 @@ type Search {
 
   // The answer is probably beside the first guess, so the next step is of one and not a halving.
   is_near: Bool,
-  is_repeat: Bool = false,
+
+  // How many earlier searches ran out before the lane had locked.
+  failures: FailureCount = 0,
 
   // Whether the lane has locked, in this search or an earlier one.
   has_locked: Bool = false,
@@ -70,16 +78,17 @@ fn Search.narrowed(self, signal: Signal) -> Search? {
 // A lane that has locked is known to have a window, so it's searched until the probes run out.
 fn Search.next(self, signal: Signal) -> Search? {
   if @narrowed(signal) is some(search) { return search }
-  if @is_repeat and not @has_locked {
-    none
-  } else {
-    Search { strength: @strength, is_near: true, is_repeat: true, has_locked: @has_locked }
-  }
+  failures = if @has_locked { @failures } else { try FailureCount.of(@failures + 1) }
+  Search { strength: @strength, is_near: true, failures, has_locked: @has_locked }
 }
 
-// A repeat means that an earlier search dropped every strength.
+// The first lane to fail twice is searched alone until it locks or is blamed. So the later searches
+// only confirm a fault, and don't change which lane is named or where the others' searches end.
+fn Search.is_suspect(self) -> Bool { @failures >= 2 and not @has_locked }
+
+// A search that failed dropped every strength.
 spec fn Search.times_dropped(self, strength: Strength) -> Int {
-  (if @is_repeat { 1 } else { 0 }) + (if @low <= strength <= @high { 0 } else { 1 })
+  @failures + (if @low <= strength <= @high { 0 } else { 1 })
 }
 
 fn lane_fault(lane: Lane, strength: Strength, signal: Signal) -> Fault {
@@ -142,8 +151,8 @@ internal fn train(link: Link, hint: Strengths?) -> Trial uses Connector {
       }
   }
 
-  // A lane is only blamed once every strength has been ruled out eight times, so seven wrong answers
-  // can't be the cause, wherever the search began.
+  // A lane is only blamed once every strength has been ruled out eight times, so seven wrong
+  // answers can't be the cause, wherever the search began.
   claim if result.fault is some(:too_weak(lane) | :too_strong(lane) | :no_window(lane)) {
     lane < link.lanes and every strength: Strength { times_ruled_out(lane, strength) >= 8 }
   }
@@ -192,7 +201,13 @@ internal fn train(link: Link, hint: Strengths?) -> Trial uses Connector {
     for lane in 0..link.lanes {
       invariant every i in 0..max_lanes { strengths[i] == searches[i].strength }
       invariant every i in lane..max_lanes { searches[i] == probed[i] }
-      invariant every i in 0..lane { probed[i].next(signals[i]) == searches[i] }
+      invariant every i in 0..lane {
+        probed[i].next(signals[i]) == searches[i]
+          or (signals[i] != :locked and probed[i] == searches[i])
+      }
+
+      is_waiting = searches.any(search => search.is_suspect()) and not searches[lane].is_suspect()
+      if is_waiting and signals[lane] != :locked { continue }
 
       searches[lane] = searches[lane].next(signals[lane]) else return Trial {
         strengths,
