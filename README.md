@@ -73,7 +73,7 @@ These hold whatever the projector answers and whatever has been remembered, as l
 - **The end.** A handshake ends within 15 reads and 576 probes. Nothing in `connect`, `poll`, a report or their texts can panic (proved.stet). That leaves out the Connector's provider, and the simulator does panic if it's misused.
 - **Swaps.** The mode comes from a block that was read in this handshake. The plug count is taken before the first read, and again after the last read, the last probe and the start of the picture. The handshake fails with `replugged` exactly when those differ. So a replaced projector doesn't keep the old one's mode past the next `poll`, provided that the hardware counts every plugging. If the swap comes just as the picture starts, the driver stops it two calls later. Only the hardware can stop it sooner, as connector.stet says.
 - **The block.** It's only believed if it passes its checksum, and it's either one copy or the copies' bit-by-bit majority. Reading only fails after 15 reads, if no copy is intact and nor is the majority of them all. The abilities are what the block's bytes say, and a block is only refused for a flaw that it has.
-- **Training.** A link's fault agrees with the projector's answers on that link. A lane is only blamed if it never locked on that link and each of its strengths has been ruled out eight times, so seven wrong answers can't be the cause. Eight can. That the lanes then lock before the probes run out is only tested.
+- **Training.** A link's fault agrees with the projector's answers on that link. A lane is only blamed if it never locked on that link and each of its strengths has been ruled out eight times, so seven wrong answers can't be the cause. Eight can. If every probe gets a true answer and each of a link's lanes has a strength that works, the link locks, whatever was remembered. That it does so on a noisy cable is only tested.
 - **Reasons.** `rejections` has each better mode once, best first, with a reason that agrees with the block and with how training went. A failed link that it names is the least that could have carried the mode. The words for each reason are only tested.
 - **Memory.** Training is given what was remembered for this projector's id, and a failed handshake changes nothing that's remembered. Remembering one projector may forget another's settings, but never alters them.
 - **`poll`.** It leaves the picture alone exactly when the lanes are locked, this driver's latest handshake succeeded, and the plug count is still that handshake's. It then makes no read, probe or blank. Otherwise it calls `connect` once, and passes on its result or failure.
@@ -83,7 +83,7 @@ The proofs take the projector at its word. They can't rule out a lane that's wro
 
 ## What's only tested
 - The definitions that those proofs use: what a projector supports, the links' rates and the CRC-32 itself. They're compared with known values, and whole handshakes with a plain model. So are a timing's porches and syncs, and the blocks that `encode` writes.
-- That training locks whenever some strength would do, even after one wrong answer. It's tried with each lane wrong alone, for every range of working strengths and every remembered strength.
+- That training still locks after one wrong answer. It's tried with each lane wrong alone, for every range of working strengths and every remembered strength.
 - The 1% at one dropout in ten. It's tried with 5,000 seeds on 20 and 30 m, and on all five lengths with generated settings in the memory.
 - That the most reads and probes come to under 3 seconds in the simulator.
 - That 15 reads are enough for a noisy cable. It's tried with one bit in twenty flipped.

@@ -131,6 +131,35 @@ spec fn really_happened(fault: Fault) -> Bool {
   }
 }
 
+// A lane that locks at these strengths, and whose answers are all true. Only claims use it.
+data QuietLane { weakest: Strength, strongest: Strength } where weakest <= strongest
+
+spec fn QuietLane.signal(self, strength: Strength) -> Signal {
+  if strength < @weakest {
+    :too_weak
+  } else if strength > @strongest {
+    :too_strong
+  } else {
+    :locked
+  }
+}
+
+// Whether every probe was answered as it would be on a quiet cable with these lanes.
+spec fn is_quiet(link: Link, lanes: [QuietLane; max_lanes]) -> Bool {
+  every Connector.probe(_, strengths) returned answer {
+    answer is some(signals)
+      and every lane in 0..link.lanes { signals[lane] == lanes[lane].signal(strengths[lane]) }
+  }
+}
+
+// Whether a search still has the whole window, and is inside it or has narrowed at every probe.
+spec fn Search.is_closing_in(self, lane: QuietLane, probes: Int) -> Bool {
+  @failures == 0
+    and @low <= lane.weakest
+    and lane.strongest <= @high
+    and (lane.signal(@strength) == :locked or @high - @low <= max_strength - probes)
+}
+
 // Starts from the hint if there is one, and otherwise from the middle of the range.
 internal fn train(link: Link, hint: Strengths?) -> Trial uses Connector {
   // It succeeds only on the projector's word that every lane has locked, at the settings that the
@@ -162,6 +191,11 @@ internal fn train(link: Link, hint: Strengths?) -> Trial uses Connector {
     not has_ever_locked(lane)
   }
 
+  // On a quiet cable, a link that can lock does, whatever the hint.
+  claim every lanes: [QuietLane; max_lanes] {
+    if is_quiet(link, lanes) { result.fault is none }
+  }
+
   claim before Connector.probe(probed, _) { probed == link }
   claim Connector.probe.calls.size == result.probes
   claim Connector.probe.calls.size <= max_probes
@@ -190,6 +224,15 @@ internal fn train(link: Link, hint: Strengths?) -> Trial uses Connector {
           or was_answered(lane, searches[lane].high + 1, :too_strong))
     }
 
+    invariant every lane in link.lanes..max_lanes { searches[lane].failures == 0 }
+    invariant every lanes: [QuietLane; max_lanes] {
+      if is_quiet(link, lanes) {
+        earlier_probes <= max_strength and every lane in 0..link.lanes {
+          searches[lane].is_closing_in(lanes[lane], earlier_probes)
+        }
+      }
+    }
+
     probes = earlier_probes + 1
     signals = Connector.probe(link, strengths) else continue
     has_answered = true
@@ -198,12 +241,28 @@ internal fn train(link: Link, hint: Strengths?) -> Trial uses Connector {
     }
 
     spec probed = searches
+    prove every lanes: [QuietLane; max_lanes] {
+      if is_quiet(link, lanes) {
+        probes <= max_strength and every i in 0..link.lanes {
+          probed[i].failures == 0
+            and probed[i].next(signals[i]) is some(search)
+            and search.is_closing_in(lanes[i], probes)
+        }
+      }
+    }
+
     for lane in 0..link.lanes {
       invariant every i in 0..max_lanes { strengths[i] == searches[i].strength }
       invariant every i in lane..max_lanes { searches[i] == probed[i] }
       invariant every i in 0..lane {
         probed[i].next(signals[i]) == searches[i]
           or (signals[i] != :locked and probed[i] == searches[i])
+      }
+
+      invariant every lanes: [QuietLane; max_lanes] {
+        if is_quiet(link, lanes) {
+          every i in 0..lane { searches[i].is_closing_in(lanes[i], probes) }
+        }
       }
 
       is_waiting = searches.any(search => search.is_suspect()) and not searches[lane].is_suspect()
