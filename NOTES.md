@@ -2,11 +2,6 @@
 
 ## Open questions about the spec
 - **May two drivers take turns with one connector?** The Connector doesn't say who started a picture. So a driver takes the running one for its own if its latest handshake succeeded and the plug count hasn't changed, even if another driver has restarted the picture since. That picture is still for the same projector. Telling them apart would take a seventh operation.
-- **How are modes ranked?** The spec doesn't say. Here more pixels win, then a faster refresh, then deeper color, then the wider picture. So 4K at 30 Hz beats 1080p at 60 Hz, which suits slides better than video.
-- **What if the capability block can't be repaired?** Here there's no picture, and the failure says why. Guessing at a "safe" mode could send one that the projector doesn't support.
-- **Should a lock be confirmed?** Here one probe is believed, so after a false "locked", `connect` succeeds with a garbled screen until the next `poll`. A second probe would catch most of those, but would fail more links on a cable with dropouts.
-- **Which pixel clock is compared exactly?** Here it's the one that's sent, which is rounded down to a whole kilohertz. So 994x814 at 60 Hz fits 1 lane at 1620 Mb/s, which carries 54,000 kHz, though exactly 60 Hz would need 54,000.72 kHz. Rounding up would refuse it.
-- **Must the driver work real hardware?** The spec asks only for a simulated projector, so the Connector's operations aren't declared to wait, and a provider can block but can't sleep. Letting it would add timeouts to each operation's result.
 
 ## Rules that must always hold
 1. I get the highest-ranked mode that both the projector and the trained link support. Bandwidth is compared exactly, so a mode that just fits is used, and one that's a bit over isn't.
@@ -17,6 +12,16 @@
 6. Remembered settings save me time, and never stop a better picture from being tried. On a quiet cable, I get the same mode whatever is remembered.
 7. When I don't get a better mode, I'm told the true reason. Noise that's heavier than rule 8's may get a sound lane blamed.
 8. With one dropout in ten, at most 1% of handshakes miss the best mode, on cables of 3, 10, 20, 30 and 50 m, whatever is remembered.
+
+## Settled by the owner
+- **Swaps.** The hardware isn't trusted to stop the picture when the plug is pulled. `poll` leaves a picture alone only if its lanes are locked, this driver started it, and the plug count is what it was then. Otherwise it connects, even if the same projector came back.
+- **Noise.** Lecturers would rather wait than lose the best mode, within rules 2 and 8. Heavier noise may cost a mode or blame a sound lane, and README.md has the figures.
+- **Remembering.** Picture quality comes before saving probes. Remembering still shortens the next connection on an unchanged quiet cable, to one probe where the first link tried locks.
+- **The ranking.** More pixels win, then a faster refresh, then deeper color, then the wider picture. So 4K at 30 Hz beats 1080p at 60 Hz.
+- **A block that can't be repaired** gives no picture, and 15 reads are enough.
+- **One probe's lock is believed.** A false one can start a bad picture, which the next `poll` mends.
+- **Bandwidth is compared at the pixel clock that's sent,** which is rounded down to a whole kilohertz. So 994x814 at 60 Hz fits 1 lane at 1620 Mb/s.
+- **Real hardware isn't required,** so the Connector's operations needn't wait.
 
 ## Other rules that a user would notice
 - A narrower link uses the lowest-numbered lanes, so a cable whose lane 0 is dead gives no picture.
@@ -29,7 +34,5 @@
 - A rejection for failed training names the least link that could have carried the mode.
 - Settings are remembered for the 16 projectors that most recently gave a picture, by their ids, and only for as long as the Driver is kept. A failed handshake changes nothing that's remembered.
 - Pulling the plug during a handshake ends it with `replugged`, even if the same projector comes back. The next `poll` or `connect` starts afresh.
-- `poll` leaves a picture alone only if its lanes are locked, this driver started it, and the plug count is what it was then. Otherwise it connects, even if the same projector came back.
 - While the picture is sound, `poll` doesn't look for a better one, since training blanks the screen.
-- A lane that's wrongly reported as locked can start a bad picture. The next `poll` finds that it isn't locked, and trains again.
 - If two listed modes have the same timing and depth, the simulator's screen names the better one.
