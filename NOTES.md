@@ -1,10 +1,11 @@
 # Notes
 
 ## Open questions about the spec
-- **May two drivers take turns with one connector?** The Connector doesn't say who started a picture. So a driver takes the running one for its own if its latest handshake succeeded and the plug count hasn't changed, even if another driver has restarted the picture since. That picture is still for the same projector. Telling them apart would take a seventh operation.
+- **Does "existing programs run unchanged" cover one that matches on every `Reason`?** The new reasons are new cases, and Stet has a match name every case. So such a match needs three more arms, or an `else`, before it compiles again. With nothing set they never occur. Passing them off as old cases would break rule 7.
+- **Is 32:18 the same wish as 16:9?** They rank modes alike, but each is read back and told as it was set. So `poll` takes one for a change from the other, and connects again. The same goes for setting a limit that rules nothing out.
 
 ## Rules that must always hold
-1. I get the highest-ranked mode that both the projector and the trained link support. Bandwidth is compared exactly, so a mode that just fits is used, and one that's a bit over isn't.
+1. I get the highest-ranked mode, by my wishes, that the projector, the computer and the trained link all support. Bandwidth is compared exactly, so a mode that just fits is used, and one that's a bit over isn't.
 2. The handshake always ends within a fixed number of attempts, and within 3 simulated seconds, whatever the projector answers.
 3. A replaced projector never inherits the previous one's mode list, even if it's swapped in the middle of a handshake. It never keeps the previous one's mode past the next `poll`, even if the lanes stay locked.
 4. A capability block that fails its checksum is never believed.
@@ -12,12 +13,15 @@
 6. Remembered settings save me time, and never stop a better picture from being tried. On a quiet cable, I get the same mode whatever is remembered.
 7. When I don't get a better mode, I'm told the true reason. Noise that's heavier than rule 8's may get a sound lane blamed.
 8. With one dropout in ten, at most 1% of handshakes miss the best mode, on cables of 3, 10, 20, 30 and 50 m, whatever is remembered.
+9. No handshake probes a link or starts a mode that's beyond my computer's limits, even if the link is remembered. Exactly at a limit is allowed.
+10. Wishes never cost me a picture: on a quiet cable, if I'd get one without them, I get one with them.
 
 ## Settled by the owner
-- **Swaps.** The hardware isn't trusted to stop the picture when the plug is pulled. `poll` leaves a picture alone only if its lanes are locked, this driver started it, and the plug count is what it was then. Otherwise it connects, even if the same projector came back.
+- **Swaps.** The hardware isn't trusted to stop the picture when the plug is pulled. `poll` leaves a picture alone only if its lanes are locked, this driver started it, and the plug count, the wishes and the limits are what they were then. Otherwise it connects, even if the same projector came back.
+- **A connector has one driver at a time,** so two that take turns needn't be told apart.
 - **Noise.** Lecturers would rather wait than lose the best mode, within rules 2 and 8. Heavier noise may cost a mode or blame a sound lane, and README.md has the figures.
 - **Remembering.** Picture quality comes before saving probes. Remembering still shortens the next connection on an unchanged quiet cable, to one probe where the first link tried locks.
-- **The ranking.** More pixels win, then a faster refresh, then deeper color, then the wider picture. So 4K at 30 Hz beats 1080p at 60 Hz.
+- **The ranking.** Wishes come first: a least refresh, then a shape, then a largest size. After those, more pixels win, then a faster refresh, then deeper color, then the wider picture. So with no wishes, 4K at 30 Hz beats 1080p at 60 Hz.
 - **A block that can't be repaired** gives no picture, and 15 reads are enough.
 - **One probe's lock is believed.** A false one can start a bad picture, which the next `poll` mends.
 - **Bandwidth is compared at the pixel clock that's sent,** which is rounded down to a whole kilohertz. So 994x814 at 60 Hz fits 1 lane at 1620 Mb/s.
@@ -28,10 +32,15 @@
 - Of the links that give the same picture, the remembered one is tried first, then the one with more bandwidth, and then the slower rate.
 - A lane that has locked once is searched until the link's probes run out. If the link still fails, the reason names no lane.
 - Of a link's bad lanes, the reason names the first whose search has failed twice.
-- A link that could carry none of the projector's modes isn't tried.
+- A link that could carry none of the modes that both ends allow isn't tried.
 - A listed mode that's beyond the projector's own pixel clock isn't used.
 - A mode entry with impossible numbers is left out and counted in `unusable_entries`, with no rejection, and the other modes are still used. An impossible header gives no picture.
-- A rejection for failed training names the least link that could have carried the mode.
+- A rejection for failed training names the least link that both ends allow and that could have carried the mode.
+- Every number in a wish or a limit is at least 1, and only the lanes and the rate have an upper bound. A wish that no mode could meet can still be set.
+- If each end has a link that could carry a mode, but they have none in common, the reason is the computer's links.
+- The failure `no_link` blames the computer only if the projector could have shown some mode, and the limits rule out every such mode. If they leave one and training fails, its text is the usual one, and the rejections say what the limits cost.
+- `why_not` also gives a reason for a mode that outranks the chosen one in neither ranking, if the projector, the computer or training ruled it out. It never gives a wish for one.
+- Changing the wishes or the limits doesn't touch a running picture, even one that's beyond the new limits, until the next `poll` or `connect`.
 - Settings are remembered for the 16 projectors that most recently gave a picture, by their ids, and only for as long as the Driver is kept. A failed handshake changes nothing that's remembered.
 - Pulling the plug during a handshake ends it with `replugged`, even if the same projector comes back. The next `poll` or `connect` starts afresh.
 - While the picture is sound, `poll` doesn't look for a better one, since training blanks the screen.
