@@ -3,34 +3,44 @@
 must not panic
 
 import ./capabilities { Abilities }
+import ./limits { Limits }
 import ./links { Link }
 import ./modes { Mode }
 
-// Whether the projector can show this mode over this link, if the link trains.
-pub spec fn is_possible(abilities: Abilities, link: Link, mode: Mode) -> Bool {
-  abilities.supports_link(link) and abilities.supports_mode(mode) and link.carries(mode)
+// Whether the computer can send this mode over this link, and the projector show it, if the link
+// trains.
+pub spec fn is_possible(abilities: Abilities, limits: Limits, link: Link, mode: Mode) -> Bool {
+  abilities.supports_link(link)
+    and abilities.supports_mode(mode)
+    and limits.allows_link(link)
+    and limits.allows_mode(mode)
+    and link.carries(mode)
 }
 
-pub spec fn is_best(abilities: Abilities, link: Link, mode: Mode) -> Bool {
-  is_possible(abilities, link, mode) and every entry in abilities.modes {
-    if entry is some(other) and is_possible(abilities, link, other) { not other.outranks(mode) }
+pub spec fn is_best(abilities: Abilities, limits: Limits, link: Link, mode: Mode) -> Bool {
+  is_possible(abilities, limits, link, mode) and every entry in abilities.modes {
+    if entry is some(other) and is_possible(abilities, limits, link, other) {
+      not other.outranks(mode)
+    }
   }
 }
 
-pub fn best_mode(abilities: Abilities, link: Link) -> Mode? {
+pub fn best_mode(abilities: Abilities, limits: Limits, link: Link) -> Mode? {
   claim match result {
-    some(mode) => is_best(abilities, link, mode)
+    some(mode) => is_best(abilities, limits, link, mode)
     none => every entry in abilities.modes {
-      if entry is some(mode) { not is_possible(abilities, link, mode) }
+      if entry is some(mode) { not is_possible(abilities, limits, link, mode) }
     }
   }
 
-  if not abilities.supports_link(link) { return none }
+  if not abilities.supports_link(link) or not limits.allows_link(link) { return none }
   var best: Mode? = none
   for entry in abilities.modes {
     mode = entry else continue
     if best is some(leader) and not mode.outranks(leader) { continue }
-    if abilities.supports_mode(mode) and link.carries(mode) { best = mode }
+    if abilities.supports_mode(mode) and limits.allows_mode(mode) and link.carries(mode) {
+      best = mode
+    }
   }
 
   best

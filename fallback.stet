@@ -5,6 +5,7 @@ must only panic explicitly
 import ./capabilities { Abilities }
 import ./choice { best_mode, is_best }
 import ./connector { Connector }
+import ./limits { Limits }
 import ./links { Link, link_count }
 import ./memory { Hints }
 import ./modes { Mode }
@@ -68,9 +69,13 @@ fn best_offer(offers: Offers, favorite: Link?) -> Picture? {
 }
 
 // The claims hold whatever the hints are.
-pub fn train_best_link(abilities: Abilities, hints: Hints = Hints {}) -> Outcome {
+pub fn train_best_link(
+  abilities: Abilities,
+  hints: Hints = Hints {},
+  limits: Limits = Limits {},
+) -> Outcome {
   claim if result.picture is some(picture) {
-    is_best(abilities, picture.link, picture.mode)
+    is_best(abilities, limits, picture.link, picture.mode)
       and last Connector.probe(link, _) returned some(signals)
       and link == picture.link
       and every lane in 0..link.lanes { signals[lane] == :locked }
@@ -78,17 +83,19 @@ pub fn train_best_link(abilities: Abilities, hints: Hints = Hints {}) -> Outcome
 
   // No picture is given up while a link that could carry it is untried.
   claim every link: Link {
-    if best_mode(abilities, link) is some(mode) and would_improve(mode, result.picture) {
+    if best_mode(abilities, limits, link) is some(mode) and would_improve(mode, result.picture) {
       has_failed(result.trials, link)
     }
   }
 
-  claim nothing_better(abilities, result.trials, result.picture?.mode)
+  claim nothing_better(abilities, limits, result.trials, result.picture?.mode)
 
   // No time goes on a link that would give no picture, and each starts from its own hint.
   claim before train(link, hint) {
-    best_mode(abilities, link) is not none and hint == hints.strengths[Int(link)]
+    best_mode(abilities, limits, link) is not none and hint == hints.strengths[Int(link)]
   }
+
+  claim before Connector.probe(link, _) { limits.allows_link(link) }
 
   // Each trial that's reported really took place.
   claim every link: Link {
@@ -99,16 +106,16 @@ pub fn train_best_link(abilities: Abilities, hints: Hints = Hints {}) -> Outcome
   claim terminates
 
   var offers: Offers = [none; link_count], trials: Trials = [none; link_count]
-  for link in Link.all { offers[Int(link)] = best_mode(abilities, link) }
+  for link in Link.all { offers[Int(link)] = best_mode(abilities, limits, link) }
 
   while best_offer(offers, hints.link) is some(picture) {
     decreases offers_left(offers)
     invariant Connector.probe.calls.size <= (link_count - offers_left(offers)) * max_probes
     invariant every link: Link {
       if offers[Int(link)] is none {
-        best_mode(abilities, link) is none or has_failed(trials, link)
+        best_mode(abilities, limits, link) is none or has_failed(trials, link)
       } else {
-        offers[Int(link)] == best_mode(abilities, link)
+        offers[Int(link)] == best_mode(abilities, limits, link)
       }
     }
 

@@ -11,6 +11,7 @@ import ./capabilities { BadBlock, decode }
 import ./choice { is_best }
 import ./connector { Connector, Plug }
 import ./fallback { train_best_link }
+import ./limits { Limits }
 import ./links { Link }
 import ./memory { Memory }
 import ./modes { Mode, Timing }
@@ -35,6 +36,8 @@ NoPicture is Shown {
 
 // A driver remembers link settings, but no modes. Each handshake reads those from the projector.
 pub type Driver {
+  // These may be changed at any time, and count from the next handshake.
+  pub limits: Limits = Limits {},
   memory: Memory,
 
   // The plug count when this driver started its picture, or none if it has no picture running.
@@ -43,6 +46,7 @@ pub type Driver {
 
 pub fn Driver.new() -> Driver {
   claim result.picture_plug is none
+  claim result.limits == Limits {}
 
   Driver { memory: Memory() }
 }
@@ -58,11 +62,19 @@ pub fn Driver.connect(edit self) -> Connection fails NoPicture uses Connector {
       and (every lane in 0..link.lanes { signals[lane] == :locked })
       and any entry in abilities.modes {
         entry is some(mode)
-          and is_best(abilities, link, mode)
+          and is_best(abilities, old @limits, link, mode)
           and timing == mode.timing()
           and depth == mode.depth
       }
   }
+
+  // Nothing that's sent is beyond the computer.
+  claim before Connector.probe(link, _) { (old @limits).allows_link(link) }
+  claim before Connector.show(timing, _) {
+    if (old @limits).max_pixel_clock_khz is some(khz) { timing.pixel_clock_khz <= khz }
+  }
+
+  claim @limits == old @limits
 
   // The plug was the same from before the first read until after the last probe.
   claim before Connector.read_block { Connector.plug called }
@@ -93,7 +105,7 @@ pub fn Driver.connect(edit self) -> Connection fails NoPicture uses Connector {
 
   // The result says what was shown.
   claim if succeeds {
-    is_best(result.report.abilities, result.link, result.mode)
+    is_best(result.report.abilities, @limits, result.link, result.mode)
       and result.timing == result.mode.timing()
       and last Connector.show(timing, depth) returned _
       and timing == result.timing
@@ -104,10 +116,10 @@ pub fn Driver.connect(edit self) -> Connection fails NoPicture uses Connector {
 
   // By Report's own claim, nothing better than the chosen mode was to be had.
   claim if succeeds {
-    result.report.chosen == result.mode and is_from_this_call(result.report)
+    result.report.chosen == result.mode and @is_from_this_call(result.report)
   }
 
-  claim if fails :no_link(report) { report.chosen is none and is_from_this_call(report) }
+  claim if fails :no_link(report) { report.chosen is none and @is_from_this_call(report) }
 
   // It doesn't give up without cause.
   claim (fails :unplugged) == every Connector.plug returned answer { answer is none }
@@ -118,7 +130,7 @@ pub fn Driver.connect(edit self) -> Connection fails NoPicture uses Connector {
   }
 
   // Training starts from this projector's hints, and only a success changes what's remembered.
-  claim before train_best_link(abilities, hints) { hints == (old @memory).recall(abilities.id) }
+  claim before train_best_link(abilities, hints, _) { hints == (old @memory).recall(abilities.id) }
   claim if succeeds {
     @memory.recall(result.report.abilities.id).link == result.link
   }
@@ -149,10 +161,10 @@ pub fn Driver.connect(edit self) -> Connection fails NoPicture uses Connector {
   // If two projectors' copies have voted together, the old one's block may have won.
   check_plug(plug)
   abilities = decode(reading.block) catch problem { fail :bad_block(problem) }
-  outcome = train_best_link(abilities, @memory.recall(abilities.id))
+  outcome = train_best_link(abilities, @memory.recall(abilities.id), @limits)
   check_plug(plug)
 
-  report = Report(abilities, reading, outcome.trials, outcome.picture?.mode)
+  report = Report(abilities, @limits, reading, outcome.trials, outcome.picture?.mode)
   picture = outcome.picture else fail :no_link(report)
   timing = picture.mode.timing()
   Connector.show(timing, picture.mode.depth)
@@ -202,8 +214,9 @@ pub fn Driver.poll(edit self) -> Connection? fails NoPicture uses Connector {
   @connect()
 }
 
-spec fn is_from_this_call(report: Report) -> Bool {
-  last read_intact_block returned reading
+spec fn Driver.is_from_this_call(self, report: Report) -> Bool {
+  report.limits == @limits
+    and last read_intact_block returned reading
     and reading.reads == report.reads
     and reading.is_repaired == report.is_repaired
     and last decode returned abilities

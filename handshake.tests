@@ -2,8 +2,8 @@ import ./capabilities { Abilities, Block, mode_entries }
 import ./connector { Signal, Signals, Strengths }
 import ./modes { Depth }
 import ./samples {
-  Switcher, aging, deep_ultra_hd, full_hd, hall_with, hd, lecture, modern, slow_ultra_hd, ultra_hd,
-  vga, wxga,
+  Switcher, aging, film_ultra_hd, versatile, deep_ultra_hd, full_hd, hall_with, hd, lecture, modern,
+  slow_ultra_hd, ultra_hd, vga, wxga,
 }
 import ./simulator { Cable, Hall, Projector, Window }
 
@@ -385,4 +385,23 @@ test "polling mends a picture that was started on a false lock" {
   expect driver.connect().link == :ultra_x4 and Connector.screen() == :garbled
   expect driver.poll()?.link == :medium_x4
   expect Connector.screen() == :picture(slow_ultra_hd)
+}
+
+test "the computer's pixel clock may be met exactly"
+    with Connector = hall_with(versatile, Cable(10)) {
+  var driver = Driver()
+  driver.limits.max_pixel_clock_khz = 257_661
+  expect driver.connect().mode == slow_ultra_hd
+  driver.limits.max_pixel_clock_khz = 257_660
+  expect driver.connect().mode == film_ultra_hd
+  expect Connector.screen() == :picture(film_ultra_hd)
+}
+
+test "limits forget no remembered settings" with Connector = hall_with(versatile, Cable(10)) {
+  var driver = Driver()
+  expect driver.connect().report.probes() > 1
+  driver.limits.max_lanes = 2
+  expect driver.connect().link == :ultra_x2
+  driver.limits = Limits {}
+  expect driver.connect().report.probes() == 1
 }

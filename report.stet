@@ -6,7 +6,8 @@ must only panic explicitly
 
 import ./capabilities { Abilities }
 import ./choice { is_possible }
-import ./links { Link, link_count }
+import ./limits { Kilohertz, Limits }
+import ./links { LaneCount, Link, Rate, link_count }
 import ./modes { Mode }
 import ./repair { Reading }
 import ./training { Fault, Trial }
@@ -19,19 +20,25 @@ pub spec fn has_failed(trials: Trials, link: Link) -> Bool {
 }
 
 // Whether every link that could have carried a mode has failed.
-pub spec fn is_ruled_out(abilities: Abilities, trials: Trials, mode: Mode) -> Bool {
+pub spec fn is_ruled_out(abilities: Abilities, limits: Limits, trials: Trials, mode: Mode) -> Bool {
   every link: Link {
-    if is_possible(abilities, link, mode) { has_failed(trials, link) }
+    if is_possible(abilities, limits, link, mode) { has_failed(trials, link) }
   }
 }
 
-pub spec fn nothing_better(abilities: Abilities, trials: Trials, chosen: Mode?) -> Bool {
+pub spec fn nothing_better(
+  abilities: Abilities,
+  limits: Limits,
+  trials: Trials,
+  chosen: Mode?,
+) -> Bool {
   // Driver.connect only passes this fact along, and its proof gets lost if it looks inside.
   opaque
 
   every entry in abilities.modes {
     if entry is some(mode) {
-      (chosen is some(shown) and not mode.outranks(shown)) or is_ruled_out(abilities, trials, mode)
+      (chosen is some(shown) and not mode.outranks(shown))
+        or is_ruled_out(abilities, limits, trials, mode)
     }
   }
 }
@@ -39,61 +46,102 @@ pub spec fn nothing_better(abilities: Abilities, trials: Trials, chosen: Mode?) 
 pub type Report {
   pub readonly abilities: Abilities,
 
+  // These are as they were during the handshake.
+  pub readonly limits: Limits,
+
   // How many times the capability block was read, and whether it had to be rebuilt from the copies.
   pub readonly reads: Size,
   pub readonly is_repaired: Bool,
   pub readonly trials: Trials,
   pub readonly chosen: Mode?,
 }
-  claim nothing_better(@abilities, @trials, @chosen)
+  claim nothing_better(@abilities, @limits, @trials, @chosen)
 
 internal fn Report.new(
   abilities: Abilities,
+  limits: Limits,
   reading: Reading,
   trials: Trials,
   chosen: Mode?,
 ) -> Report {
-  proved require nothing_better(abilities, trials, chosen)
+  proved require nothing_better(abilities, limits, trials, chosen)
 
-  Report { abilities, reads: reading.reads, is_repaired: reading.is_repaired, trials, chosen }
+  Report {
+    abilities,
+    limits,
+    reads: reading.reads,
+    is_repaired: reading.is_repaired,
+    trials,
+    chosen,
+  }
 }
 
 // How many training attempts were made, over all of the links.
 pub fn Report.probes(self) -> Int { @trials.sum(trial => trial?.probes else 0) }
 
-// The case `training` has the least link that could have carried the mode, and how that failed.
-pub type Reason = not_listed | pixel_clock | bandwidth | training(Link, Fault)
+// The first of these that applies is given. The first three are the projector's, and the computer's
+// have its limits. The case `training` has the least link that both ends allow and that could have
+// carried the mode, and how that failed.
+pub type Reason =
+  | not_listed
+  | pixel_clock
+  | bandwidth
+  | computer_pixel_clock(Kilohertz)
+  | computer_links(Rate?, LaneCount?)
+  | training(Link, Fault)
+
+spec fn has_link_for(abilities: Abilities, limits: Limits, mode: Mode) -> Bool {
+  any link: Link { is_possible(abilities, limits, link, mode) }
+}
 
 // Returns none if nothing ruled the mode out, as for the one that was chosen.
 pub fn Report.why_not(self, mode: Mode) -> Reason? {
   spec is_listed = @abilities.modes.has(some(mode))
   claim (result == :not_listed) == (not is_listed)
   claim (result == :pixel_clock) == (is_listed and not @abilities.supports_mode(mode))
-  claim if result == :bandwidth {
-    every link: Link { not is_possible(@abilities, link, mode) }
+
+  // The computer is blamed exactly for what the projector could have shown without its limits.
+  spec suits_projector = has_link_for(@abilities, Limits {}, mode)
+  spec suits_both = has_link_for(@abilities, @limits, mode)
+  claim (result == :bandwidth) == (@abilities.supports_mode(mode) and not suits_projector)
+  claim (result is some(:computer_pixel_clock(_)))
+    == (suits_projector and not @limits.allows_mode(mode))
+  claim (result is some(:computer_links(_, _)))
+    == (suits_projector and @limits.allows_mode(mode) and not suits_both)
+  claim if result is some(:computer_pixel_clock(khz)) { khz == @limits.max_pixel_clock_khz }
+  claim if result is some(:computer_links(rate, lanes)) {
+    rate == @limits.max_rate and lanes == @limits.max_lanes
   }
 
   claim if result is some(:training(link, fault)) {
-    is_possible(@abilities, link, mode) and @trials[Int(link)]?.fault == fault
+    is_possible(@abilities, @limits, link, mode) and @trials[Int(link)]?.fault == fault
   }
 
   // The link that's named is the least that could have carried the mode.
   claim if result is some(:training(named, _)) {
     every link: Link {
-      if is_possible(@abilities, link, mode) {
+      if is_possible(@abilities, @limits, link, mode) {
         named.kilobits_per_second() <= link.kilobits_per_second()
       }
     }
   }
 
-  claim (result is not none) == is_ruled_out(@abilities, @trials, mode)
+  claim (result is not none) == is_ruled_out(@abilities, @limits, @trials, mode)
 
   if not @abilities.modes.has(some(mode)) { return :not_listed }
   if not @abilities.supports_mode(mode) { return :pixel_clock }
+  if not Link.all.any(link => @abilities.supports_link(link) and link.carries(mode)) {
+    return :bandwidth
+  }
 
-  var reason = Reason.bandwidth
+  if @limits.max_pixel_clock_khz is some(khz) and not @limits.allows_mode(mode) {
+    return :computer_pixel_clock(khz)
+  }
+
+  var reason = Reason.computer_links(@limits.max_rate, @limits.max_lanes)
   for link in Link.all {
-    if not @abilities.supports_link(link) or not link.carries(mode) { continue }
+    if not @abilities.supports_link(link) or not @limits.allows_link(link) { continue }
+    if not link.carries(mode) { continue }
     trial = try @trials[Int(link)]
     reason = :training(link, try trial.fault)
   }
@@ -106,14 +154,27 @@ pub data Rejection { mode: Mode, reason: Reason }
 Rejection is Shown {
   fn text(self) -> Text {
     needs = "{@mode.kilobits_per_second().with_commas()} kb/s"
+    clock = "{@mode.timing().pixel_clock_khz.with_commas()} kHz"
     why = match @reason {
       :not_listed => "the projector doesn't list it"
-      :pixel_clock => "its pixel clock of {@mode.timing().pixel_clock_khz.with_commas()} kHz is beyond the projector"
+      :pixel_clock => "its pixel clock of {clock} is beyond the projector"
       :bandwidth => "it needs {needs}, which is beyond the projector's fastest link"
+      :computer_pixel_clock(khz) =>
+        "its pixel clock of {clock} is beyond the computer's limit of {khz.with_commas()} kHz"
+      :computer_links(rate, lanes) => "it needs {needs}, which is beyond this projector's links within the computer's limit of {link_limit(rate, lanes)}"
       :training(link, fault) => "it needs {needs}, but on {link}, {fault}"
     }
 
     "{@mode}: {why}"
+  }
+}
+
+fn link_limit(rate: Rate?, lanes: LaneCount?) -> Text {
+  match (rate, lanes) {
+    (some(fastest), some(most)) => "{most.with_noun("lane", "lanes")} at {fastest.megabits} Mb/s"
+    (some(fastest), none) => "{fastest.megabits} Mb/s"
+    (none, some(most)) => most.with_noun("lane", "lanes")
+    (none, none) => "none"
   }
 }
 

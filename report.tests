@@ -4,8 +4,9 @@ import ./handshake { Driver }
 import ./samples { deep_ultra_hd, full_hd, hall_with, modern, slow_ultra_hd, ultra_hd, vga, xga }
 import ./simulator { Cable }
 
-fn report_of(abilities: Abilities, cable: Cable) -> Report {
+fn report_of(abilities: Abilities, cable: Cable, limits: Limits = Limits {}) -> Report {
   var driver = Driver()
+  driver.limits = limits
   with Connector = hall_with(abilities, cable) {
     driver.connect().report catch :no_link(report) { report }
   }
@@ -54,4 +55,45 @@ test "a rejection reads as a sentence" {
 
   expect "{Rejection { mode: full_hd, reason: :not_listed }}"
     == "1920x1080 at 60 Hz, 8-bit: the projector doesn't list it"
+}
+
+fn reasons(report: Report) -> List<Reason> {
+  report.rejections().map(rejection => rejection.reason)
+}
+
+test "the projector is blamed before the computer, and the computer's clock before its links" {
+  limits = Limits { max_lanes: 1, max_rate: :low, max_pixel_clock_khz: 200_000 }
+  slow_clock = Abilities { ..modern, max_pixel_clock_khz: 300_000 }
+  expect reasons(report_of(slow_clock, Cable(2), limits))
+    == [:pixel_clock, :pixel_clock, :computer_pixel_clock(200_000), :computer_links(:low, 1)]
+
+  expect reasons(report_of(Abilities { ..modern, rate: :medium }, Cable(2), limits))
+    == [:bandwidth, :bandwidth, :computer_pixel_clock(200_000), :computer_links(:low, 1)]
+}
+
+test "the computer's links are blamed if the two ends have no fast link in common" {
+  // Either 4 lanes at 2700 Mb/s or 2 at 5400 would do.
+  report = report_of(Abilities { ..modern, rate: :medium }, Cable(2), Limits { max_lanes: 2 })
+  expect report.why_not(slow_ultra_hd) == :computer_links(none, 2)
+}
+
+test "failed training names the least link that both ends allow" {
+  expect report_of(modern, Cable(30)).why_not(ultra_hd) == :training(:ultra_x2, :too_weak(0))
+  expect report_of(modern, Cable(30), Limits { max_rate: :high }).why_not(ultra_hd)
+    == :training(:high_x4, :too_weak(0))
+}
+
+test "a rejection for the computer gives its limit" {
+  expect "{Rejection { mode: full_hd, reason: :computer_pixel_clock(100_000) }}"
+    == "1920x1080 at 60 Hz, 8-bit: its pixel clock of 133,320 kHz is beyond the computer's limit of 100,000 kHz"
+
+  (reason, limit) = each(
+    (Reason.computer_links(:low, 2), "2 lanes at 1620 Mb/s"),
+    (Reason.computer_links(:low, none), "1620 Mb/s"),
+    (Reason.computer_links(none, 1), "1 lane"),
+  )
+
+  expect "{Rejection { mode: ultra_hd, reason }}"
+    == "3840x2160 at 60 Hz, 8-bit: it needs 12,542,736 kb/s, which is beyond this projector's "
+      + "links within the computer's limit of {limit}"
 }

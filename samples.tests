@@ -8,6 +8,9 @@ import ./simulator { Cable, Hall, Projector }
 pub const deep_ultra_hd = Mode { width: 3840, height: 2160, refresh: 6000, depth: 10 }
 pub const ultra_hd = Mode { width: 3840, height: 2160, refresh: 6000 }
 pub const slow_ultra_hd = Mode { width: 3840, height: 2160, refresh: 3000 }
+pub const film_ultra_hd = Mode { width: 3840, height: 2160, refresh: 2400 }
+pub const wuxga = Mode { width: 1920, height: 1200, refresh: 6000 }
+pub const video_full_hd = Mode { width: 1920, height: 1080, refresh: 5994 }
 pub const full_hd = Mode { width: 1920, height: 1080, refresh: 6000 }
 pub const wxga = Mode { width: 1280, height: 800, refresh: 6000 }
 pub const hd = Mode { width: 1280, height: 720, refresh: 6000 }
@@ -23,6 +26,12 @@ pub const modern = Abilities {
 }
 
 pub const lecture = Abilities { ..modern, modes: mode_entries([ultra_hd, slow_ultra_hd, full_hd]) }
+
+// It has a choice of refreshes, shapes and sizes.
+pub const versatile = Abilities {
+  ..modern,
+  modes: mode_entries([ultra_hd, slow_ultra_hd, film_ultra_hd, wuxga, video_full_hd, xga]),
+}
 
 // It has no mode in common with the modern one.
 pub const aging = Abilities {
