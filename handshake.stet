@@ -29,6 +29,8 @@ NoPicture is Shown {
       :replugged => "the plug was pulled during the handshake"
       :silent => "the projector didn't send its capability block"
       :bad_block(problem) => "{problem}"
+      :no_link(report) if report.is_beyond_computer() =>
+        "the computer's limits rule out every mode that the projector can show"
       :no_link(_) => "no mode suits both the projector and the cable"
     }
   }

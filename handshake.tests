@@ -48,8 +48,9 @@ test "each way of having no picture is named, and leaves the screen dark" {
   expect Connector.show.calls.size == 1
 }
 
-fn complaint() -> Text {
+fn complaint(limits: Limits = Limits {}) -> Text {
   var driver = Driver()
+  driver.limits = limits
   _ = driver.connect() catch problem { return "{problem}" }
   panic("there was a picture")
 }
@@ -404,4 +405,39 @@ test "limits forget no remembered settings" with Connector = hall_with(versatile
   expect driver.connect().link == :ultra_x2
   driver.limits = Limits {}
   expect driver.connect().report.probes() == 1
+}
+
+test "limits that leave no mode give a report, no probe and a dark screen"
+    with Connector = hall_with(versatile, Cable(10)) {
+  var driver = Driver()
+  _ = driver.connect()
+  probes = Connector.probe.calls.size
+
+  driver.limits.max_pixel_clock_khz = 50_000
+  report = driver.connect().report catch :no_link(report) { report }
+  expect report.chosen is none and Connector.screen() == :dark
+  expect Connector.probe.calls.size == probes
+  expect report.rejections().size == 6
+  expect report.rejections().all(rejection => rejection.reason == :computer_pixel_clock(50_000))
+}
+
+test "the computer is blamed for having no picture if its limits alone leave no mode" {
+  // The projector's own clock rules out one mode, and the limits the other two.
+  Connector.plug_in(Projector(Abilities { ..lecture, max_pixel_clock_khz: 300_000 }))
+  limits = each(Limits { max_pixel_clock_khz: 50_000 }, Limits { max_rate: :low, max_lanes: 2 })
+  expect complaint(limits)
+    == "the computer's limits rule out every mode that the projector can show"
+  expect Connector.probe never called
+}
+
+test "it isn't blamed if training failed, or if the projector had no mode to begin with" {
+  Connector.cable = Cable(255)
+  abilities = each(
+    modern,
+    Abilities { ..modern, max_pixel_clock_khz: 1 },
+    Abilities { ..modern, modes: mode_entries([]) },
+  )
+  Connector.plug_in(Projector(abilities))
+  expect complaint(Limits { max_pixel_clock_khz: 50_000 })
+    == "no mode suits both the projector and the cable"
 }

@@ -5,7 +5,7 @@ pub module
 must only panic explicitly
 
 import ./capabilities { Abilities }
-import ./choice { is_possible }
+import ./choice { best_mode, is_possible }
 import ./limits { Kilohertz, Limits }
 import ./links { LaneCount, Link, Rate, link_count }
 import ./modes { Mode }
@@ -92,6 +92,20 @@ pub type Reason =
 
 spec fn has_link_for(abilities: Abilities, limits: Limits, mode: Mode) -> Bool {
   any link: Link { is_possible(abilities, limits, link, mode) }
+}
+
+pub spec fn has_any_mode(abilities: Abilities, limits: Limits) -> Bool {
+  any entry in abilities.modes {
+    entry is some(mode) and has_link_for(abilities, limits, mode)
+  }
+}
+
+// Whether the limits alone leave no mode, where the projector has one that it could show.
+internal fn Report.is_beyond_computer(self) -> Bool {
+  claim result == (has_any_mode(@abilities, Limits {}) and not has_any_mode(@abilities, @limits))
+
+  Link.all.any(link => best_mode(@abilities, Limits {}, link) is not none)
+    and Link.all.all(link => best_mode(@abilities, @limits, link) is none)
 }
 
 // Returns none if nothing ruled the mode out, as for the one that was chosen.
