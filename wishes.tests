@@ -1,0 +1,86 @@
+import ./samples {
+  film_ultra_hd, full_hd, hd, slow_ultra_hd, ultra_hd, vga, video_full_hd, wuxga, xga,
+}
+
+const wide = Shape { width: 16, height: 9 }
+const full_hd_size = Resolution { width: 1920, height: 1080 }
+
+fn meets(mode: Mode, wishes: Wishes) -> Bool { wishes.missed_by(mode).is_empty() }
+
+fn is_ranked(wishes: Wishes, best_first: [Mode]) -> Bool {
+  for i, a in best_first {
+    for j, b in best_first {
+      if wishes.prefers(a, b) != (i < j) { return false }
+    }
+  }
+
+  true
+}
+
+test "a refresh is rounded to the nearest hertz, with halves going up" {
+  wishes = Wishes { least_refresh_hz: 60 }
+  expect meets(Mode { ..full_hd, refresh: 5950 }, wishes)
+  expect not meets(Mode { ..full_hd, refresh: 5949 }, wishes)
+}
+
+test "a shape may be exactly 1% off, either way" {
+  wishes = Wishes { shape: wide }
+  expect meets(Mode { width: each(1584, 1616), height: 900, refresh: 6000 }, wishes)
+  expect not meets(Mode { width: each(1583, 1617), height: 900, refresh: 6000 }, wishes)
+}
+
+test "a size is missed by one pixel in either direction" {
+  wishes = Wishes { largest_size: full_hd_size }
+  expect meets(full_hd, wishes)
+  expect not meets(each(Mode { ..vga, width: 1921 }, Mode { ..vga, height: 1081 }), wishes)
+}
+
+test "modes that meet a refresh tie, and of those that miss it, the higher rounded one wins" {
+  fast = Mode { ..vga, refresh: 12_000 }
+  slow = Mode { ..hd, refresh: 3049 }
+  expect is_ranked(Wishes { least_refresh_hz: 60 }, [
+    wuxga,
+    video_full_hd,
+    fast,
+    slow_ultra_hd,
+    slow,
+    film_ultra_hd,
+  ])
+}
+
+test "modes that miss a shape tie, however near they come" {
+  expect is_ranked(Wishes { shape: wide }, [hd, Mode { ..wuxga, height: 1920 }, wuxga, xga])
+}
+
+test "a mode that meets a size beats a smaller one that misses, and then fewer pixels win" {
+  narrow = Mode { ..vga, height: 1200 }
+  expect is_ranked(Wishes { largest_size: full_hd_size }, [
+    full_hd,
+    hd,
+    narrow,
+    wuxga,
+    ultra_hd,
+    slow_ultra_hd,
+  ])
+}
+
+test "the refresh counts first, then the shape, and then the size" {
+  wishes = Wishes { least_refresh_hz: 60, shape: wide, largest_size: full_hd_size }
+  expect is_ranked(wishes, [hd, ultra_hd, xga, wuxga, Mode { ..hd, refresh: 5000 }])
+  expect wishes.missed_by(Mode { ..wuxga, refresh: 5000 })
+    == [:least_refresh_hz(60), :shape(wide), :largest_size(full_hd_size)]
+}
+
+test "the largest numbers are compared exactly" {
+  most = Int.max_value()
+  square = Mode { width: 0xffff, height: 0xffff, refresh: 0xffff }
+  expect meets(square, Wishes { shape: Shape { width: most, height: most } })
+  expect not meets(square, Wishes { shape: Shape { width: most, height: 1 } })
+  expect Wishes { least_refresh_hz: most }.prefers(Mode { ..vga, refresh: 6100 }, full_hd)
+}
+
+test "impossible wishes can't be set" { expect Positive.of(each(-1, 0)) is none }
+
+expect "{Wish.least_refresh_hz(60)}" == "a refresh of at least 60 Hz"
+expect "{Wish.shape(Shape { width: 16, height: 10 })}" == "a shape of 16:10"
+expect "{Wish.largest_size(full_hd_size)}" == "a size of at most 1920x1080"
