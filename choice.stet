@@ -6,6 +6,7 @@ import ./capabilities { Abilities }
 import ./limits { Limits }
 import ./links { Link }
 import ./modes { Mode }
+import ./wishes { Wishes }
 
 // Whether the computer can send this mode over this link, and the projector show it, if the link
 // trains.
@@ -17,17 +18,23 @@ pub spec fn is_possible(abilities: Abilities, limits: Limits, link: Link, mode: 
     and link.carries(mode)
 }
 
-pub spec fn is_best(abilities: Abilities, limits: Limits, link: Link, mode: Mode) -> Bool {
+pub spec fn is_best(
+  abilities: Abilities,
+  limits: Limits,
+  wishes: Wishes,
+  link: Link,
+  mode: Mode,
+) -> Bool {
   is_possible(abilities, limits, link, mode) and every entry in abilities.modes {
     if entry is some(other) and is_possible(abilities, limits, link, other) {
-      not other.outranks(mode)
+      not wishes.prefers(other, mode)
     }
   }
 }
 
-pub fn best_mode(abilities: Abilities, limits: Limits, link: Link) -> Mode? {
+pub fn best_mode(abilities: Abilities, limits: Limits, wishes: Wishes, link: Link) -> Mode? {
   claim match result {
-    some(mode) => is_best(abilities, limits, link, mode)
+    some(mode) => is_best(abilities, limits, wishes, link, mode)
     none => every entry in abilities.modes {
       if entry is some(mode) { not is_possible(abilities, limits, link, mode) }
     }
@@ -37,7 +44,7 @@ pub fn best_mode(abilities: Abilities, limits: Limits, link: Link) -> Mode? {
   var best: Mode? = none
   for entry in abilities.modes {
     mode = entry else continue
-    if best is some(leader) and not mode.outranks(leader) { continue }
+    if best is some(leader) and not wishes.prefers(mode, leader) { continue }
     if abilities.supports_mode(mode) and limits.allows_mode(mode) and link.carries(mode) {
       best = mode
     }

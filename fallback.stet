@@ -11,6 +11,7 @@ import ./memory { Hints }
 import ./modes { Mode }
 import ./report { Trials, has_failed, nothing_better }
 import ./training { max_probes, train }
+import ./wishes { Wishes }
 
 pub data Picture { mode: Mode, link: Link }
 
@@ -20,17 +21,17 @@ type Offers = [Mode?; link_count]
 pub data Outcome { picture: Picture?, trials: Trials }
 
 // Whether a mode is better than the picture that the lecturer got, if any.
-pub spec fn would_improve(mode: Mode, picture: Picture?) -> Bool {
-  if picture is some(shown) { mode.outranks(shown.mode) } else { true }
+pub spec fn would_improve(wishes: Wishes, mode: Mode, picture: Picture?) -> Bool {
+  if picture is some(shown) { wishes.prefers(mode, shown.mode) } else { true }
 }
 
 spec fn offers_left(offers: Offers) -> Int { offers.count(offer => offer is not none) }
 
 // Of the links that give the same picture, the favorite wins, and then the first in Link's order.
-fn best_offer(offers: Offers, favorite: Link?) -> Picture? {
+fn best_offer(offers: Offers, wishes: Wishes, favorite: Link?) -> Picture? {
   claim if result is some(best) { offers[Int(best.link)] == best.mode }
   claim every offer in offers {
-    if offer is some(mode) { not would_improve(mode, result) }
+    if offer is some(mode) { not would_improve(wishes, mode, result) }
   }
 
   claim every link: Link {
@@ -48,7 +49,7 @@ fn best_offer(offers: Offers, favorite: Link?) -> Picture? {
     invariant every link: Link {
       if Int(link) < at and offers[Int(link)] is some(mode) {
         best is some(leader)
-          and not mode.outranks(leader.mode)
+          and not wishes.prefers(mode, leader.mode)
           and if mode == leader.mode {
             leader.link == favorite or (link != favorite and Int(leader.link) <= Int(link))
           }
@@ -58,7 +59,8 @@ fn best_offer(offers: Offers, favorite: Link?) -> Picture? {
     mode = offer else continue
     link = Link.all[at]
     is_ahead = match best {
-      some(leader) => mode.outranks(leader.mode) or (mode == leader.mode and link == favorite)
+      some(leader) =>
+        wishes.prefers(mode, leader.mode) or (mode == leader.mode and link == favorite)
       none => true
     }
 
@@ -73,9 +75,10 @@ pub fn train_best_link(
   abilities: Abilities,
   hints: Hints = Hints {},
   limits: Limits = Limits {},
+  wishes: Wishes = Wishes {},
 ) -> Outcome {
   claim if result.picture is some(picture) {
-    is_best(abilities, limits, picture.link, picture.mode)
+    is_best(abilities, limits, wishes, picture.link, picture.mode)
       and last Connector.probe(link, _) returned some(signals)
       and link == picture.link
       and every lane in 0..link.lanes { signals[lane] == :locked }
@@ -83,16 +86,17 @@ pub fn train_best_link(
 
   // No picture is given up while a link that could carry it is untried.
   claim every link: Link {
-    if best_mode(abilities, limits, link) is some(mode) and would_improve(mode, result.picture) {
+    if best_mode(abilities, limits, wishes, link) is some(mode)
+        and would_improve(wishes, mode, result.picture) {
       has_failed(result.trials, link)
     }
   }
 
-  claim nothing_better(abilities, limits, result.trials, result.picture?.mode)
+  claim nothing_better(abilities, limits, wishes, result.trials, result.picture?.mode)
 
   // No time goes on a link that would give no picture, and each starts from its own hint.
   claim before train(link, hint) {
-    best_mode(abilities, limits, link) is not none and hint == hints.strengths[Int(link)]
+    best_mode(abilities, limits, wishes, link) is not none and hint == hints.strengths[Int(link)]
   }
 
   claim before Connector.probe(link, _) { limits.allows_link(link) }
@@ -106,16 +110,18 @@ pub fn train_best_link(
   claim terminates
 
   var offers: Offers = [none; link_count], trials: Trials = [none; link_count]
-  for link in Link.all { offers[Int(link)] = best_mode(abilities, limits, link) }
+  for link in Link.all {
+    offers[Int(link)] = best_mode(abilities, limits, wishes, link)
+  }
 
-  while best_offer(offers, hints.link) is some(picture) {
+  while best_offer(offers, wishes, hints.link) is some(picture) {
     decreases offers_left(offers)
     invariant Connector.probe.calls.size <= (link_count - offers_left(offers)) * max_probes
     invariant every link: Link {
       if offers[Int(link)] is none {
-        best_mode(abilities, limits, link) is none or has_failed(trials, link)
+        best_mode(abilities, limits, wishes, link) is none or has_failed(trials, link)
       } else {
-        offers[Int(link)] == best_mode(abilities, limits, link)
+        offers[Int(link)] == best_mode(abilities, limits, wishes, link)
       }
     }
 

@@ -17,8 +17,12 @@ import ./memory { Memory }
 import ./modes { Mode, Timing }
 import ./repair { read_intact_block }
 import ./report { Report }
+import ./wishes { Wish, Wishes }
 
 pub data Connection { mode: Mode, timing: Timing, link: Link, report: Report }
+
+// The wishes of its own handshake that the mode misses, in the order that they count.
+pub fn Connection.missed_wishes(self) -> List<Wish> { @report.wishes.missed_by(@mode) }
 
 pub type NoPicture = unplugged | replugged | silent | bad_block(BadBlock) | no_link(Report)
 
@@ -40,6 +44,7 @@ NoPicture is Shown {
 pub type Driver {
   // These may be changed at any time, and count from the next handshake.
   pub limits: Limits = Limits {},
+  pub wishes: Wishes = Wishes {},
   memory: Memory,
 
   // The plug count when this driver started its picture, or none if it has no picture running.
@@ -48,7 +53,7 @@ pub type Driver {
 
 pub fn Driver.new() -> Driver {
   claim result.picture_plug is none
-  claim result.limits == Limits {}
+  claim result.limits == Limits {} and result.wishes == Wishes {}
 
   Driver { memory: Memory() }
 }
@@ -64,7 +69,7 @@ pub fn Driver.connect(edit self) -> Connection fails NoPicture uses Connector {
       and (every lane in 0..link.lanes { signals[lane] == :locked })
       and any entry in abilities.modes {
         entry is some(mode)
-          and is_best(abilities, old @limits, link, mode)
+          and is_best(abilities, old @limits, old @wishes, link, mode)
           and timing == mode.timing()
           and depth == mode.depth
       }
@@ -76,7 +81,7 @@ pub fn Driver.connect(edit self) -> Connection fails NoPicture uses Connector {
     if (old @limits).max_pixel_clock_khz is some(khz) { timing.pixel_clock_khz <= khz }
   }
 
-  claim @limits == old @limits
+  claim @limits == old @limits and @wishes == old @wishes
 
   // The plug was the same from before the first read until after the last probe.
   claim before Connector.read_block { Connector.plug called }
@@ -107,7 +112,7 @@ pub fn Driver.connect(edit self) -> Connection fails NoPicture uses Connector {
 
   // The result says what was shown.
   claim if succeeds {
-    is_best(result.report.abilities, @limits, result.link, result.mode)
+    is_best(result.report.abilities, @limits, @wishes, result.link, result.mode)
       and result.timing == result.mode.timing()
       and last Connector.show(timing, depth) returned _
       and timing == result.timing
@@ -132,7 +137,10 @@ pub fn Driver.connect(edit self) -> Connection fails NoPicture uses Connector {
   }
 
   // Training starts from this projector's hints, and only a success changes what's remembered.
-  claim before train_best_link(abilities, hints, _) { hints == (old @memory).recall(abilities.id) }
+  claim before train_best_link(abilities, hints, _, _) {
+    hints == (old @memory).recall(abilities.id)
+  }
+
   claim if succeeds {
     @memory.recall(result.report.abilities.id).link == result.link
   }
@@ -163,10 +171,10 @@ pub fn Driver.connect(edit self) -> Connection fails NoPicture uses Connector {
   // If two projectors' copies have voted together, the old one's block may have won.
   check_plug(plug)
   abilities = decode(reading.block) catch problem { fail :bad_block(problem) }
-  outcome = train_best_link(abilities, @memory.recall(abilities.id), @limits)
+  outcome = train_best_link(abilities, @memory.recall(abilities.id), @limits, @wishes)
   check_plug(plug)
 
-  report = Report(abilities, @limits, reading, outcome.trials, outcome.picture?.mode)
+  report = Report(abilities, @limits, @wishes, reading, outcome.trials, outcome.picture?.mode)
   picture = outcome.picture else fail :no_link(report)
   timing = picture.mode.timing()
   Connector.show(timing, picture.mode.depth)
@@ -218,6 +226,7 @@ pub fn Driver.poll(edit self) -> Connection? fails NoPicture uses Connector {
 
 spec fn Driver.is_from_this_call(self, report: Report) -> Bool {
   report.limits == @limits
+    and report.wishes == @wishes
     and last read_intact_block returned reading
     and reading.reads == report.reads
     and reading.is_repaired == report.is_repaired

@@ -2,10 +2,11 @@ import ./capabilities { Abilities, Block, mode_entries }
 import ./connector { Signal, Signals, Strengths }
 import ./modes { Depth }
 import ./samples {
-  Switcher, aging, film_ultra_hd, versatile, deep_ultra_hd, full_hd, hall_with, hd, lecture, modern,
-  slow_ultra_hd, ultra_hd, vga, wxga,
+  Switcher, aging, video_full_hd, wuxga, xga, film_ultra_hd, versatile, deep_ultra_hd, full_hd,
+  hall_with, hd, lecture, modern, slow_ultra_hd, ultra_hd, vga, wxga,
 }
 import ./simulator { Cable, Hall, Projector, Window }
+import ./wishes { Resolution, Shape }
 
 with Connector = hall_with(modern, Cable(30))
 
@@ -440,4 +441,41 @@ test "it isn't blamed if training failed, or if the projector had no mode to beg
   Connector.plug_in(Projector(abilities))
   expect complaint(Limits { max_pixel_clock_khz: 50_000 })
     == "no mode suits both the projector and the cable"
+}
+
+const wide = Shape { width: 16, height: 9 }
+
+test "wishes choose among the modes that a long cable carries"
+    with Connector = hall_with(versatile, Cable(70)) {
+  var driver = Driver()
+  expect driver.connect().mode == film_ultra_hd
+  driver.wishes.least_refresh_hz = 60
+  expect driver.connect().mode == wuxga
+  driver.wishes.shape = wide
+  connection = driver.connect()
+  expect connection.mode == video_full_hd and connection.missed_wishes() == []
+  expect Connector.screen() == :picture(video_full_hd)
+}
+
+test "wishes that no mode meets still give a picture, and are listed in order"
+    with Connector = hall_with(versatile, Cable(10)) {
+  shape = Shape { width: 21, height: 9 }
+  size = Resolution { width: 800, height: 600 }
+  var driver = Driver()
+  driver.wishes = Wishes { least_refresh_hz: 120, shape, largest_size: size }
+  connection = driver.connect()
+  expect connection.mode == xga
+  expect connection.missed_wishes() == [:least_refresh_hz(120), :shape(shape), :largest_size(size)]
+}
+
+test "the links that give the wished-for mode are trained before the remembered one"
+    with Connector = hall_with(versatile, Cable(70)) {
+  var driver = Driver()
+  expect driver.connect().link == :low_x4
+
+  // That link would give 4K at 24 Hz again, or with this wish, 1920x1200.
+  Connector.cable = Cable(10)
+  driver.wishes.least_refresh_hz = 60
+  connection = driver.connect()
+  expect connection.mode == ultra_hd and connection.report.trials[Int(Link.low_x4)] is none
 }

@@ -11,6 +11,7 @@ import ./links { LaneCount, Link, Rate, link_count }
 import ./modes { Mode }
 import ./repair { Reading }
 import ./training { Fault, Trial }
+import ./wishes { Wish, Wishes }
 
 // These are indexed by link. A link that wasn't tried has no trial.
 pub type Trials = [Trial?; link_count]
@@ -29,6 +30,7 @@ pub spec fn is_ruled_out(abilities: Abilities, limits: Limits, trials: Trials, m
 pub spec fn nothing_better(
   abilities: Abilities,
   limits: Limits,
+  wishes: Wishes,
   trials: Trials,
   chosen: Mode?,
 ) -> Bool {
@@ -37,7 +39,7 @@ pub spec fn nothing_better(
 
   every entry in abilities.modes {
     if entry is some(mode) {
-      (chosen is some(shown) and not mode.outranks(shown))
+      (chosen is some(shown) and not wishes.prefers(mode, shown))
         or is_ruled_out(abilities, limits, trials, mode)
     }
   }
@@ -48,6 +50,7 @@ pub type Report {
 
   // These are as they were during the handshake.
   pub readonly limits: Limits,
+  pub readonly wishes: Wishes,
 
   // How many times the capability block was read, and whether it had to be rebuilt from the copies.
   pub readonly reads: Size,
@@ -55,20 +58,22 @@ pub type Report {
   pub readonly trials: Trials,
   pub readonly chosen: Mode?,
 }
-  claim nothing_better(@abilities, @limits, @trials, @chosen)
+  claim nothing_better(@abilities, @limits, @wishes, @trials, @chosen)
 
 internal fn Report.new(
   abilities: Abilities,
   limits: Limits,
+  wishes: Wishes,
   reading: Reading,
   trials: Trials,
   chosen: Mode?,
 ) -> Report {
-  proved require nothing_better(abilities, limits, trials, chosen)
+  proved require nothing_better(abilities, limits, wishes, trials, chosen)
 
   Report {
     abilities,
     limits,
+    wishes,
     reads: reading.reads,
     is_repaired: reading.is_repaired,
     trials,
@@ -80,14 +85,16 @@ internal fn Report.new(
 pub fn Report.probes(self) -> Int { @trials.sum(trial => trial?.probes else 0) }
 
 // The first of these that applies is given. The first three are the projector's, and the computer's
-// have its limits. The case `training` has the least link that both ends allow and that could have
-// carried the mode, and how that failed.
+// have its limits. The case `wish` is for a mode that only outranks the chosen one without the
+// wishes, and has the one on which it lost. The case `training` has the least link that both ends
+// allow and that could have carried the mode, and how that failed.
 pub type Reason =
   | not_listed
   | pixel_clock
   | bandwidth
   | computer_pixel_clock(Kilohertz)
   | computer_links(Rate?, LaneCount?)
+  | wish(Wish)
   | training(Link, Fault)
 
 spec fn has_link_for(abilities: Abilities, limits: Limits, mode: Mode) -> Bool {
@@ -104,8 +111,17 @@ pub spec fn has_any_mode(abilities: Abilities, limits: Limits) -> Bool {
 internal fn Report.is_beyond_computer(self) -> Bool {
   claim result == (has_any_mode(@abilities, Limits {}) and not has_any_mode(@abilities, @limits))
 
-  Link.all.any(link => best_mode(@abilities, Limits {}, link) is not none)
-    and Link.all.all(link => best_mode(@abilities, @limits, link) is none)
+  Link.all.any(link => best_mode(@abilities, Limits {}, @wishes, link) is not none)
+    and Link.all.all(link => best_mode(@abilities, @limits, @wishes, link) is none)
+}
+
+fn Report.could_carry(self, link: Link, mode: Mode) -> Bool {
+  @abilities.supports_link(link) and @limits.allows_link(link) and link.carries(mode)
+}
+
+// Whether a mode outranks the chosen one, but only without the wishes.
+fn Report.is_passed_over(self, mode: Mode) -> Bool {
+  @chosen is some(chosen) and mode.outranks(chosen) and not @wishes.prefers(mode, chosen)
 }
 
 // Returns none if nothing ruled the mode out, as for the one that was chosen.
@@ -127,6 +143,14 @@ pub fn Report.why_not(self, mode: Mode) -> Reason? {
     rate == @limits.max_rate and lanes == @limits.max_lanes
   }
 
+  // A wish is only blamed for a mode that both ends allow, and it's the one that decided.
+  claim (result is some(:wish(_))) == (suits_both and @is_passed_over(mode))
+  claim if result is some(:wish(wish)) {
+    @chosen is some(chosen)
+      and wish == @wishes.deciding_wish(chosen, mode)
+      and wish.favors(chosen, mode)
+  }
+
   claim if result is some(:training(link, fault)) {
     is_possible(@abilities, @limits, link, mode) and @trials[Int(link)]?.fault == fault
   }
@@ -140,7 +164,8 @@ pub fn Report.why_not(self, mode: Mode) -> Reason? {
     }
   }
 
-  claim (result is not none) == is_ruled_out(@abilities, @limits, @trials, mode)
+  claim (result is not none)
+    == (is_ruled_out(@abilities, @limits, @trials, mode) or @is_passed_over(mode))
 
   if not @abilities.modes.has(some(mode)) { return :not_listed }
   if not @abilities.supports_mode(mode) { return :pixel_clock }
@@ -152,10 +177,15 @@ pub fn Report.why_not(self, mode: Mode) -> Reason? {
     return :computer_pixel_clock(khz)
   }
 
-  var reason = Reason.computer_links(@limits.max_rate, @limits.max_lanes)
+  if not Link.all.any(link => @could_carry(link, mode)) {
+    return :computer_links(@limits.max_rate, @limits.max_lanes)
+  }
+
+  if @is_passed_over(mode) { return :wish(try @wishes.deciding_wish(try @chosen, mode)) }
+
+  var reason: Reason? = none
   for link in Link.all {
-    if not @abilities.supports_link(link) or not @limits.allows_link(link) { continue }
-    if not link.carries(mode) { continue }
+    if not @could_carry(link, mode) { continue }
     trial = try @trials[Int(link)]
     reason = :training(link, try trial.fault)
   }
@@ -176,6 +206,7 @@ Rejection is Shown {
       :computer_pixel_clock(khz) =>
         "its pixel clock of {clock} is beyond the computer's limit of {khz.with_commas()} kHz"
       :computer_links(rate, lanes) => "it needs {needs}, which is beyond this projector's links within the computer's limit of {link_limit(rate, lanes)}"
+      :wish(wish) => "it loses on the wish for {wish}"
       :training(link, fault) => "it needs {needs}, but on {link}, {fault}"
     }
 
@@ -193,11 +224,15 @@ fn link_limit(rate: Rate?, lanes: LaneCount?) -> Text {
 }
 
 spec fn Report.is_better(self, mode: Mode) -> Bool {
-  if @chosen is some(chosen) { mode.outranks(chosen) } else { true }
+  if @chosen is some(chosen) {
+    mode.outranks(chosen) or @wishes.prefers(mode, chosen)
+  } else {
+    true
+  }
 }
 
-// The projector's modes that outrank the chosen one, best first. If none was chosen, that's all of
-// them.
+// The projector's modes that outrank the chosen one, with the wishes or without them, best first
+// with the wishes. If none was chosen, that's all of them.
 pub fn Report.rejections(self) -> List<Rejection> {
   claim never panics
 
@@ -215,16 +250,19 @@ pub fn Report.rejections(self) -> List<Rejection> {
   }
 
   claim every rejection in result { result.count(other => other == rejection) == 1 }
-  claim every i in 1..result.size { not result[i].mode.outranks(result[i - 1].mode) }
+  claim every i in 1..result.size { not @wishes.prefers(result[i].mode, result[i - 1].mode) }
 
   var rejections = List<Rejection>()
   for entry in @abilities.modes {
     mode = entry else continue
-    if @chosen is some(chosen) and not mode.outranks(chosen) { continue }
+    if @chosen is some(chosen) and not mode.outranks(chosen) and not @wishes.prefers(mode, chosen) {
+      continue
+    }
+
     reason = @why_not(mode) else panic("every better mode has been ruled out")
     rejections.push_unique(Rejection { mode, reason })
   }
 
-  rejections.sort_with((a, b) => a.mode.outranks(b.mode))
+  rejections.sort_with((a, b) => @wishes.prefers(a.mode, b.mode))
   rejections
 }

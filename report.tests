@@ -1,12 +1,22 @@
 import ./capabilities { mode_entries }
 import ./connector { Connector }
 import ./handshake { Driver }
-import ./samples { deep_ultra_hd, full_hd, hall_with, modern, slow_ultra_hd, ultra_hd, vga, xga }
+import ./samples {
+  deep_ultra_hd, film_ultra_hd, versatile, video_full_hd, wuxga, full_hd, hall_with, modern,
+  slow_ultra_hd, ultra_hd, vga, xga,
+}
 import ./simulator { Cable }
+import ./wishes { Resolution, Shape }
 
-fn report_of(abilities: Abilities, cable: Cable, limits: Limits = Limits {}) -> Report {
+fn report_of(
+  abilities: Abilities,
+  cable: Cable,
+  limits: Limits = Limits {},
+  wishes: Wishes = Wishes {},
+) -> Report {
   var driver = Driver()
   driver.limits = limits
+  driver.wishes = wishes
   with Connector = hall_with(abilities, cable) {
     driver.connect().report catch :no_link(report) { report }
   }
@@ -96,4 +106,57 @@ test "a rejection for the computer gives its limit" {
   expect "{Rejection { mode: ultra_hd, reason }}"
     == "3840x2160 at 60 Hz, 8-bit: it needs 12,542,736 kb/s, which is beyond this projector's "
       + "links within the computer's limit of {limit}"
+}
+
+test "a mode that's wished for is lost to training, and the others to the wish that decided" {
+  wide = Shape { width: 16, height: 9 }
+  report = report_of(versatile, Cable(70), wishes: Wishes { least_refresh_hz: 60, shape: wide })
+  expect report.rejections() == [
+    Rejection { mode: ultra_hd, reason: :training(:ultra_x2, :too_weak(0)) },
+    Rejection { mode: wuxga, reason: :wish(:shape(wide)) },
+    Rejection { mode: slow_ultra_hd, reason: :wish(:least_refresh_hz(60)) },
+    Rejection { mode: film_ultra_hd, reason: :wish(:least_refresh_hz(60)) },
+  ]
+
+  expect report.rejections().all(rejection => report.why_not(rejection.mode) == rejection.reason)
+  expect report.why_not(each(video_full_hd, xga)) is none
+}
+
+test "modes that are too large are listed from the smallest" {
+  size = Resolution { width: 1920, height: 1080 }
+  report = report_of(versatile, Cable(10), wishes: Wishes { largest_size: size })
+  expect report.chosen == video_full_hd
+  expect report.rejections()
+    == [wuxga, ultra_hd, slow_ultra_hd, film_ultra_hd].map(mode => Rejection {
+      mode,
+      reason: :wish(:largest_size(size)),
+    })
+}
+
+test "where every wish is missed, a mode loses on the first that it misses by more" {
+  size = Resolution { width: 800, height: 600 }
+  wishes = Wishes {
+    least_refresh_hz: 120,
+    shape: Shape { width: 21, height: 9 },
+    largest_size: size,
+  }
+
+  expect report_of(versatile, Cable(10), wishes: wishes).rejections() == [
+    Rejection { mode: video_full_hd, reason: :wish(:largest_size(size)) },
+    Rejection { mode: wuxga, reason: :wish(:largest_size(size)) },
+    Rejection { mode: ultra_hd, reason: :wish(:largest_size(size)) },
+    Rejection { mode: slow_ultra_hd, reason: :wish(:least_refresh_hz(120)) },
+    Rejection { mode: film_ultra_hd, reason: :wish(:least_refresh_hz(120)) },
+  ]
+}
+
+test "the computer is blamed before a wish" {
+  wishes = Wishes { largest_size: Resolution { width: 1920, height: 1080 } }
+  report = report_of(versatile, Cable(10), Limits { max_lanes: 1 }, wishes)
+  expect report.why_not(ultra_hd) == :computer_links(none, 1)
+}
+
+test "a rejection for a wish gives its value" {
+  expect "{Rejection { mode: slow_ultra_hd, reason: :wish(:least_refresh_hz(60)) }}"
+    == "3840x2160 at 30 Hz, 8-bit: it loses on the wish for a refresh of at least 60 Hz"
 }
