@@ -40,6 +40,9 @@ NoPicture is Shown {
   }
 }
 
+// What a picture was chosen under.
+data Conditions { plug: Plug, limits: Limits, wishes: Wishes }
+
 // A driver remembers link settings, but no modes. Each handshake reads those from the projector.
 pub type Driver {
   // These may be changed at any time, and count from the next handshake.
@@ -47,12 +50,12 @@ pub type Driver {
   pub wishes: Wishes = Wishes {},
   memory: Memory,
 
-  // The plug count when this driver started its picture, or none if it has no picture running.
-  picture_plug: Plug? = none,
+  // This is none if the driver has no picture running.
+  chosen_under: Conditions? = none,
 }
 
 pub fn Driver.new() -> Driver {
-  claim result.picture_plug is none
+  claim result.chosen_under is none
   claim result.limits == Limits {} and result.wishes == Wishes {}
 
   Driver { memory: Memory() }
@@ -147,10 +150,14 @@ pub fn Driver.connect(edit self) -> Connection fails NoPicture uses Connector {
 
   claim if fails { identical(@memory, old @memory) }
 
-  // What `poll` compares is the plug that the picture's mode was read from.
-  claim (@picture_plug is none) == fails
+  // What `poll` compares is the plug that the picture's mode was read from, and the limits and
+  // wishes that chose it.
+  claim (@chosen_under is none) == fails
   claim if succeeds {
-    every Connector.plug returned plug { plug == @picture_plug }
+    @chosen_under is some(conditions)
+      and conditions.limits == @limits
+      and conditions.wishes == @wishes
+      and every Connector.plug returned plug { plug == conditions.plug }
   }
 
   claim Connector.read_block.calls.size <= 15
@@ -158,7 +165,7 @@ pub fn Driver.connect(edit self) -> Connection fails NoPicture uses Connector {
   claim terminates
 
   Connector.blank()
-  @picture_plug = none
+  @chosen_under = none
   plug = Connector.plug() else fail :unplugged
   reading = read_intact_block() catch problem {
     check_plug(plug)
@@ -184,30 +191,34 @@ pub fn Driver.connect(edit self) -> Connection fails NoPicture uses Connector {
     fail problem
   }
 
-  @picture_plug = plug
+  @chosen_under = Conditions { plug, limits: @limits, wishes: @wishes }
   @memory.remember(abilities.id, picture.link, outcome.trials)
   Connection { mode: picture.mode, timing, link: picture.link, report }
 }
 
-// Returns none if this driver's picture is still locked and the plug hasn't changed, and otherwise
-// connects. Call it from time to time, or when the plug or the link changes.
+// Returns none if this driver's picture is still locked, and the plug, the limits and the wishes
+// are as they were. Otherwise it connects. Call it from time to time, or when any of those changes.
 pub fn Driver.poll(edit self) -> Connection? fails NoPicture uses Connector {
-  // It only leaves alone a locked picture that it started, for the plug that's still there.
+  // It only leaves alone a locked picture that it started, for the plug that's still there and
+  // under the limits and wishes that are still set.
   claim if succeeds and result is none {
     Connector.is_locked returned true
       and (after Connector.is_locked returned _ { Connector.plug called })
       and last Connector.plug returned some(plug)
-      and plug == old @picture_plug
+      and Conditions { plug, limits: @limits, wishes: @wishes } == old @chosen_under
       and identical(self, old self)
   }
 
   // It never disturbs such a picture, and otherwise does just what `connect` does.
   claim before Driver.connect {
     Connector.is_locked returned false
-      or (old @picture_plug) is none
-      or any Connector.plug returned plug { plug != old @picture_plug }
+      or (old @chosen_under) is none
+      or (old @chosen_under)?.limits != old @limits
+      or (old @chosen_under)?.wishes != old @wishes
+      or any Connector.plug returned plug { plug != (old @chosen_under)?.plug }
   }
 
+  claim @limits == old @limits and @wishes == old @wishes
   claim never uses Connector except [Connector.is_locked, Connector.plug, Driver.connect]
   claim Connector.is_locked.calls.size == 1
   claim Driver.connect.calls.size == if succeeds and result is none { 0 } else { 1 }
@@ -217,7 +228,11 @@ pub fn Driver.poll(edit self) -> Connection? fails NoPicture uses Connector {
   }
 
   // The plug comes last, so that a swap between the two calls is noticed.
-  if Connector.is_locked() and @picture_plug is some(plug) and Connector.plug() == plug {
+  if Connector.is_locked()
+      and @chosen_under is some(conditions)
+      and conditions.limits == @limits
+      and conditions.wishes == @wishes
+      and Connector.plug() == conditions.plug {
     return none
   }
 

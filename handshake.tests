@@ -1,6 +1,7 @@
 import ./capabilities { Abilities, Block, mode_entries }
 import ./connector { Signal, Signals, Strengths }
 import ./modes { Depth }
+import ./report { Rejection }
 import ./samples {
   Switcher, aging, video_full_hd, wuxga, xga, film_ultra_hd, versatile, deep_ultra_hd, full_hd,
   hall_with, hd, lecture, modern, slow_ultra_hd, ultra_hd, vga, wxga,
@@ -478,4 +479,54 @@ test "the links that give the wished-for mode are trained before the remembered 
   driver.wishes.least_refresh_hz = 60
   connection = driver.connect()
   expect connection.mode == ultra_hd and connection.report.trials[Int(Link.low_x4)] is none
+}
+
+const boxy = Shape { width: 4, height: 3 }
+
+test "a poll follows the limits as they're set and cleared"
+    with Connector = hall_with(versatile, Cable(10)) {
+  var driver = Driver()
+  first = driver.connect()
+  expect first.mode == ultra_hd and first.link == :ultra_x4
+  probes = Connector.probe.calls.size
+
+  driver.limits = Limits { max_rate: :high, max_lanes: 2 }
+  limited = driver.poll() else panic("the picture was left alone")
+  expect limited.mode == slow_ultra_hd and limited.link == :high_x2
+  expect Connector.probe.calls[probes..].all(call => call.args.link == :high_x2)
+  expect limited.report.rejections()
+    == [Rejection { mode: ultra_hd, reason: :computer_links(:high, 2) }]
+
+  driver.limits = Limits {}
+  expect driver.poll()?.mode == ultra_hd
+  expect limited.report.why_not(ultra_hd) == :computer_links(:high, 2)
+}
+
+test "a wish waits for the next poll, and one that's taken back disturbs nothing"
+    with Connector = hall_with(versatile, Cable(10)) {
+  var driver = Driver()
+  first = driver.connect()
+  driver.wishes.shape = boxy
+  expect Connector.screen() == :picture(ultra_hd)
+  expect first.report.rejections() == [] and first.missed_wishes() == []
+  expect driver.poll()?.mode == xga
+
+  before = (Connector.read_block.calls.size, Connector.probe.calls.size, Connector.blank.calls.size)
+  driver.wishes.shape = wide
+  driver.wishes.shape = boxy
+  expect driver.poll() is none
+  expect (Connector.read_block.calls.size, Connector.probe.calls.size, Connector.blank.calls.size)
+    == before
+}
+
+test "a wish stays for the next projector" with Connector = hall_with(versatile, Cable(10)) {
+  var driver = Driver()
+  driver.wishes.shape = boxy
+  _ = driver.connect()
+
+  svga = Mode { width: 800, height: 600, refresh: 6000 }
+  Connector.plug_in(Projector(Abilities { ..versatile, id: 3, modes: mode_entries([hd, svga]) }))
+  connection = driver.poll() else panic("the picture was left alone")
+  expect connection.mode == svga and driver.wishes == Wishes { shape: boxy }
+  expect connection.report.rejections() == [Rejection { mode: hd, reason: :wish(:shape(boxy)) }]
 }
