@@ -5,10 +5,13 @@ import random
 import ./capabilities { Abilities, mode_entries }
 import ./connector { Connector }
 import ./handshake { Driver }
+import ./limits { Limits }
 import ./links { Rate }
 import ./modes { Mode }
+import ./report { Reason }
 import ./samples { Switcher, modern }
 import ./simulator { Cable, Hall, Projector, Screen, Window }
+import ./wishes { Resolution, Shape, Wish, Wishes }
 
 const lane_rates = [1_620_000_000, 2_700_000_000, 5_400_000_000, 8_100_000_000]
 
@@ -18,36 +21,83 @@ fn pixel_clock_hz(mode: Mode) -> Int {
   (mode.width + 80) * (mode.height + blank) * mode.refresh / 100_000 * 1000
 }
 
-// The most bits a second that any link which could be trained puts on the wire.
-fn best_wire_rate(abilities: Abilities, cable: Cable) -> Int {
-  var best = 0
-  for rate in 0..=Int(abilities.rate) {
+// The rates and widths at which both ends could send a mode, from the least bandwidth to the most.
+// Of two that tie, the narrower is first.
+fn carriers(abilities: Abilities, limits: Limits, mode: Mode) -> List<(Int, Int)> {
+  var links = List<(Int, Int)>()
+  for rate in 0..=min(Int(abilities.rate), Int(limits.max_rate else Rate.ultra)) {
     for lanes in [1, 2, 4] {
-      windows = cable.windows[rate][..lanes]
-      can_lock = windows.all(window => max(window.weakest, 0) <= min(window.strongest, 15))
-      if lanes <= abilities.lanes and can_lock { best = max(best, lanes * lane_rates[rate]) }
+      fits = pixel_clock_hz(mode) * 3 * mode.depth * 10 <= lanes * lane_rates[rate] * 8
+      if fits and lanes <= min(abilities.lanes, limits.max_lanes else 4) {
+        links.push((rate, lanes))
+      }
     }
   }
 
-  best
+  links.sort_by(((rate, lanes)) => (lanes * lane_rates[rate], lanes))
+  links
 }
 
-fn ranked(abilities: Abilities) -> List<Mode> {
+fn can_lock(cable: Cable, rate: Int, lanes: Int) -> Bool {
+  cable.windows[rate][..lanes].all(window => max(window.weakest, 0) <= min(window.strongest, 15))
+}
+
+// The reason that the projector or the computer gives against a mode, on any cable.
+fn obstacle(abilities: Abilities, limits: Limits, mode: Mode) -> Reason? {
+  clock = pixel_clock_hz(mode) / 1000
+  if clock > Int(abilities.max_pixel_clock_khz) { return :pixel_clock }
+  if carriers(abilities, Limits {}, mode).is_empty() { return :bandwidth }
+  if limits.max_pixel_clock_khz is some(khz) and clock > khz { return :computer_pixel_clock(khz) }
+  if not carriers(abilities, limits, mode).is_empty() { return none }
+  :computer_links(limits.max_rate, limits.max_lanes)
+}
+
+// How a mode does on each wish that's set. The score is 0 if it meets it, and lower is better.
+fn scores(wishes: Wishes, mode: Mode) -> List<(Wish, Int)> {
+  var found = List<(Wish, Int)>()
+  if wishes.least_refresh_hz is some(hertz) {
+    rounded = mode.refresh.mul_div(1, 100, :half_up) else panic("it's small")
+    found.push((:least_refresh_hz(hertz), if rounded >= hertz { 0 } else { 1000 - rounded }))
+  }
+
+  if wishes.shape is some(shape) {
+    error = i128(mode.width) * shape.height - i128(mode.height) * shape.width
+    is_met = error.abs() * 100 <= i128(mode.height) * shape.width
+    found.push((:shape(shape), if is_met { 0 } else { 1 }))
+  }
+
+  if wishes.largest_size is some(size) {
+    is_over = mode.width > size.width or mode.height > size.height
+    found.push((:largest_size(size), if is_over { mode.width * mode.height } else { 0 }))
+  }
+
+  found
+}
+
+fn ranked(abilities: Abilities, wishes: Wishes = Wishes {}) -> List<Mode> {
   var modes = abilities.modes.filter_map(entry => entry)
   modes.sort_by(mode => (-mode.width * mode.height, -mode.refresh, -mode.depth, -mode.width))
   modes.dedup()
+  modes.sort_by(mode => scores(wishes, mode).map(((_, score)) => score))
   modes
 }
 
-fn best_picture(abilities: Abilities, cable: Cable) -> Mode? {
-  for mode in ranked(abilities) {
-    clock = pixel_clock_hz(mode)
-    fits_projector = clock <= Int(abilities.max_pixel_clock_khz) * 1000
-    fits_link = clock * 3 * mode.depth * 10 <= best_wire_rate(abilities, cable) * 8
-    if fits_projector and fits_link { return mode }
+fn best_picture(
+  abilities: Abilities,
+  cable: Cable,
+  limits: Limits = Limits {},
+  wishes: Wishes = Wishes {},
+) -> Mode? {
+  for mode in ranked(abilities, wishes) {
+    trains = carriers(abilities, limits, mode).any(((rate, lanes)) => can_lock(cable, rate, lanes))
+    if trains and obstacle(abilities, limits, mode) is none { return mode }
   }
 
   none
+}
+
+fn modes_ahead(modes: [Mode], best: Mode?) -> List<Mode> {
+  copy modes[..modes.find_where(mode => mode == best) else modes.size]
 }
 
 // The sizes and ids come from short lists, so that ties and shared ids are common.
@@ -82,6 +132,104 @@ fn any_cable(edit rng: random.Rng) -> Cable {
   cable
 }
 
+fn any_limits(edit rng: random.Rng) -> Limits {
+  var limits = Limits {}
+  if rng.chance(0.5) { limits.max_rate = Rate.all[rng.below(4)] }
+  if rng.chance(0.5) { limits.max_lanes = [1, 2, 4][rng.below(3)] }
+  if rng.chance(0.5) { limits.max_pixel_clock_khz = 1 + rng.below(600_000) }
+  limits
+}
+
+fn any_wishes(edit rng: random.Rng) -> Wishes {
+  var wishes = Wishes {}
+  if rng.chance(0.5) { wishes.least_refresh_hz = [24, 60, 61, 240][rng.below(4)] }
+  if rng.chance(0.5) {
+    wishes.shape = Shape { width: [12, 16, 21][rng.below(3)], height: 9 }
+  }
+
+  if rng.chance(0.5) {
+    wishes.largest_size = Resolution {
+      width: [600, 1280, 1920][rng.below(3)],
+      height: [720, 1440][rng.below(2)],
+    }
+  }
+
+  wishes
+}
+
+// Connects, and compares the probes, the screen and every reason with the model's.
+fn check_handshake(edit driver: Driver, edit hall: Hall, abilities: Abilities) {
+  limits = driver.limits
+  wishes = driver.wishes
+  earlier_probes = Connector.probe.calls.size
+  (report, missed) = with Connector = edit hall {
+    {
+      connection = driver.connect()
+      (connection.report, connection.missed_wishes())
+    } catch :no_link(report) {
+      (report, List<Wish>())
+    }
+  }
+
+  for call in Connector.probe.calls[earlier_probes..] {
+    expect Int(call.args.link.rate) <= Int(limits.max_rate else Rate.ultra)
+    expect call.args.link.lanes <= (limits.max_lanes else 4)
+  }
+
+  best = best_picture(abilities, hall.cable, limits, wishes)
+  expect hall.screen() == if best is some(mode) { Screen.picture(mode) } else { Screen.dark }
+  expect (report.chosen is none) == (best_picture(abilities, hall.cable, limits) is none)
+
+  chosen_scores = if best is some(mode) { scores(wishes, mode) } else { List<(Wish, Int)>() }
+  expect missed == chosen_scores.filter(((_, score)) => score > 0).map(((wish, _)) => wish)
+
+  ahead = modes_ahead(ranked(abilities, wishes), best)
+  plainly_ahead = modes_ahead(ranked(abilities), best)
+  expect report.rejections().map(rejection => rejection.mode)
+    == ranked(abilities, wishes).filter(mode => ahead.has(mode) or plainly_ahead.has(mode))
+
+  for rejection in report.rejections() {
+    mode = rejection.mode
+    expect report.why_not(mode) == rejection.reason
+    if obstacle(abilities, limits, mode) is some(reason) {
+      expect rejection.reason == reason
+    } else if ahead.has(mode) {
+      expect rejection.reason is :training(link, _)
+        and (Int(link.rate), Int(link.lanes)) == carriers(abilities, limits, mode)[0]
+    } else {
+      lost = scores(wishes, mode).filter(score => not chosen_scores.has(score))
+      expect rejection.reason == :wish(lost[0].0)
+    }
+  }
+}
+
+test "through any wishes and limits, the picture and the reasons are the model's" (seed: u64) {
+  var rng = random.new(seed), driver = Driver(), hall = Hall(Cable(0), seed)
+  for _ in 0..10 {
+    abilities = any_abilities(edit rng)
+    hall.cable = any_cable(edit rng)
+    hall.plug_in(Projector(abilities))
+    driver.limits = any_limits(edit rng)
+    driver.wishes = any_wishes(edit rng)
+    check_handshake(edit driver, edit hall, abilities)
+  }
+}
+
+test "so they are for any values that can be set" (
+  abilities: Abilities,
+  limits: Limits,
+  wishes: Wishes,
+  seed: u64,
+) {
+  var rng = random.new(seed), driver = Driver(), hall = Hall(any_cable(edit rng), seed)
+  driver.limits = limits
+  driver.wishes = wishes
+  for projector in [abilities, any_abilities(edit rng)] {
+    hall.plug_in(Projector(projector))
+    check_handshake(edit driver, edit hall, projector)
+  }
+}
+
 type Step = swap_projector | swap_cable | replug
 
 test "through any changes, the picture is the best that the hall allows" (
@@ -105,13 +253,21 @@ test "through any changes, the picture is the best that the hall allows" (
     best = best_picture(abilities, hall.cable)
     expect hall.screen() == if best is some(mode) { Screen.picture(mode) } else { Screen.dark }
 
-    modes = ranked(abilities)
-    better = modes[..modes.find_where(mode => mode == best) else modes.size]
+    better = modes_ahead(ranked(abilities), best)
     expect report.rejections().map(rejection => rejection.mode) == better
   }
 }
 
-type Event = replace | replug | unplug | lose_lock | restart_driver | yield_to_another | poll
+type Event =
+  | replace
+  | replug
+  | unplug
+  | lose_lock
+  | restart_driver
+  | yield_to_another
+  | wish
+  | limit
+  | poll
 
 // The calls that hold up or interrupt a picture.
 fn disturbances() -> Int {
@@ -124,7 +280,7 @@ test "behind a switcher, a poll connects exactly when the picture can't be trust
 ) {
   var rng = random.new(seed), driver = Driver(), switcher = Switcher {}
   var abilities = any_abilities(edit rng), hall = Hall(Cable(10))
-  var is_plugged = false, is_trusted = false
+  var is_plugged = false, is_trusted = false, chosen_under = (Limits {}, Wishes {})
   for event in [Event.replug, :poll] + events + [Event.poll, :poll] {
     was_trusted = is_trusted
     is_trusted = false
@@ -140,6 +296,15 @@ test "behind a switcher, a poll connects exactly when the picture can't be trust
       }
       :lose_lock => switcher.has_lock = false
       :restart_driver => driver = Driver()
+      :wish | :limit => {
+        if event == :wish {
+          driver.wishes = any_wishes(edit rng)
+        } else {
+          driver.limits = any_limits(edit rng)
+        }
+
+        is_trusted = was_trusted
+      }
 
       // This driver's handshake fails, and another's starts a picture, with the plug untouched.
       :yield_to_another => {
@@ -153,13 +318,16 @@ test "behind a switcher, a poll connects exactly when the picture can't be trust
       }
       :poll => {
         before = disturbances()
+        asked = (driver.limits, driver.wishes)
+        is_current = was_trusted and asked == chosen_under
+        chosen_under = asked
         is_left_alone = with Connector = edit hall, Connector = edit switcher {
           (driver.poll() is none) catch _ { false }
         }
 
-        best = if is_plugged { best_picture(abilities, hall.cable) } else { none }
+        best = if is_plugged { best_picture(abilities, hall.cable, asked.0, asked.1) } else { none }
         expect switcher.sent == best.map(mode => mode.timing())
-        expect is_left_alone == was_trusted and (disturbances() == before) == was_trusted
+        expect is_left_alone == is_current and (disturbances() == before) == is_current
         is_trusted = best is not none
       }
     }
