@@ -3,10 +3,13 @@
 import ./connector { Connector }
 import ./fallback { train_best_link }
 import ./handshake { Driver }
+import ./limits { Limits }
 import ./memory { Hints }
 import ./modes { Mode }
 import ./samples { hall_with, lecture, slow_ultra_hd, ultra_hd }
 import ./simulator { Cable }
+import ./wishes { Wishes }
+import ./links
 
 fn noisy(meters: u8) -> Cable { Cable { ..Cable(meters), dropouts: 0.1 } }
 
@@ -47,6 +50,27 @@ test "the 1% holds on every length of cable, whatever is remembered" (hints: Hin
     with Connector = hall_with(lecture, noisy(meters), seed) {
       for _ in 0..300 {
         if train_best_link(lecture, hints).picture?.mode != best { misses += 1 }
+      }
+    }
+
+    expect misses <= 3
+  }
+}
+
+// Limits leave fewer links that carry the best mode, and so fewer chances to get it.
+test "the 1% holds under any limits on the links, with or without a wish" {
+  set_time_limit(120s)
+  limits = Limits { max_rate: each(links.Rate.all), max_lanes: each(1, 2, 4) }
+  wishes = each(Wishes {}, Wishes { least_refresh_hz: 60 })
+  for meters in [u8(3), 10, 20, 30, 50] {
+    best = with Connector = hall_with(lecture, Cable(meters)) {
+      train_best_link(lecture, Hints {}, limits, wishes).picture?.mode
+    }
+
+    var misses = 0
+    with Connector = hall_with(lecture, noisy(meters)) {
+      for _ in 0..300 {
+        if train_best_link(lecture, Hints {}, limits, wishes).picture?.mode != best { misses += 1 }
       }
     }
 
