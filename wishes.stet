@@ -111,9 +111,11 @@ internal fn Wishes.deciding_wish(self, a: Mode, b: Mode) -> Wish? {
 }
 
 // Whether `a` outranks `b` with these wishes.
-pub fn Wishes.prefers(self, a: Mode, b: Mode) -> Bool {
+pub inline fn Wishes.prefers(self, a: Mode, b: Mode) -> Bool {
   claim result == if @deciding_wish(a, b) is some(wish) { wish.favors(a, b) } else { a.outranks(b) }
 
+  // This only saves time, since a handshake compares modes hundreds of times.
+  if self == Wishes {} { return a.outranks(b) }
   wish = @deciding_wish(a, b) else return a.outranks(b)
   wish.shortfall(a) < wish.shortfall(b)
 }
