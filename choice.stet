@@ -42,7 +42,14 @@ pub fn best_mode(abilities: Abilities, limits: Limits, wishes: Wishes, link: Lin
 
   if not abilities.supports_link(link) or not limits.allows_link(link) { return none }
   var best: Mode? = none
-  for entry in abilities.modes {
+  for at, entry in abilities.modes {
+    invariant if best is some(leader) { is_possible(abilities, limits, link, leader) }
+    invariant every i in 0..at {
+      if abilities.modes[i] is some(other) and is_possible(abilities, limits, link, other) {
+        best is some(leader) and not wishes.prefers(other, leader)
+      }
+    }
+
     mode = entry else continue
     if best is some(leader) and not wishes.prefers(mode, leader) { continue }
     if abilities.supports_mode(mode) and limits.allows_mode(mode) and link.carries(mode) {

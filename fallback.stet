@@ -70,6 +70,24 @@ fn best_offer(offers: Offers, wishes: Wishes, favorite: Link?) -> Picture? {
   best
 }
 
+// A mode that could have improved the picture has a link whose own best mode would have too.
+proof fn no_link_is_left(
+  abilities: Abilities,
+  limits: Limits,
+  wishes: Wishes,
+  trials: Trials,
+  picture: Picture?,
+) {
+  require every link: Link {
+    if best_mode(abilities, limits, wishes, link) is some(mode)
+        and would_improve(wishes, mode, picture) {
+      has_failed(trials, link)
+    }
+  }
+
+  claim nothing_better(abilities, limits, wishes, trials, picture?.mode)
+}
+
 // The claims hold whatever the hints are.
 pub fn train_best_link(
   abilities: Abilities,
@@ -79,7 +97,10 @@ pub fn train_best_link(
 ) -> Outcome {
   claim if result.picture is some(picture) {
     is_best(abilities, limits, wishes, picture.link, picture.mode)
-      and last Connector.probe(link, _) returned some(signals)
+  }
+
+  claim if result.picture is some(picture) {
+    last Connector.probe(link, _) returned some(signals)
       and link == picture.link
       and every lane in 0..link.lanes { signals[lane] == :locked }
   }
@@ -125,12 +146,23 @@ pub fn train_best_link(
       }
     }
 
+    prove best_mode(abilities, limits, wishes, picture.link) == picture.mode
+    prove is_best(abilities, limits, wishes, picture.link, picture.mode)
     at = Int(picture.link)
     trial = train(picture.link, hints.strengths[at])
     trials[at] = trial
-    if trial.fault is none { return Outcome { picture, trials } }
+    if trial.fault is none {
+      prove last Connector.probe(link, _) returned some(signals)
+        and link == picture.link
+        and every lane in 0..link.lanes { signals[lane] == :locked }
+
+      proof no_link_is_left(abilities, limits, wishes, trials, picture)
+      return Outcome { picture, trials }
+    }
+
     offers[at] = none
   }
 
+  proof no_link_is_left(abilities, limits, wishes, trials, none)
   Outcome { picture: none, trials }
 }
