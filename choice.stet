@@ -59,3 +59,9 @@ pub fn best_mode(abilities: Abilities, limits: Limits, wishes: Wishes, link: Lin
 
   best
 }
+
+// Wishes rule nothing out: a link has a mode with them exactly when it has one without.
+pub proof fn wishes_cost_no_link(abilities: Abilities, limits: Limits, wishes: Wishes, link: Link) {
+  claim (best_mode(abilities, limits, wishes, link) is none)
+    == (best_mode(abilities, limits, Wishes {}, link) is none)
+}

@@ -9,7 +9,7 @@ import ./limits { Limits }
 import ./links { Link, link_count }
 import ./memory { Hints }
 import ./modes { Mode }
-import ./report { Trials, has_failed, nothing_better }
+import ./report { Trials, has_any_mode, has_failed, nothing_better }
 import ./training { max_probes, train }
 import ./wishes { Wishes }
 
@@ -115,12 +115,21 @@ pub fn train_best_link(
 
   claim nothing_better(abilities, limits, wishes, result.trials, result.picture?.mode)
 
+  // Wishes never cost the picture. There's only none if each link that would have been tried
+  // without them has failed.
+  claim every link: Link {
+    if result.picture is none and best_mode(abilities, limits, Wishes {}, link) is not none {
+      has_failed(result.trials, link)
+    }
+  }
+
   // No time goes on a link that would give no picture, and each starts from its own hint.
   claim before train(link, hint) {
     best_mode(abilities, limits, wishes, link) is not none and hint == hints.strengths[Int(link)]
   }
 
   claim before Connector.probe(link, _) { limits.allows_link(link) }
+  claim if not has_any_mode(abilities, limits) { Connector.probe never called }
 
   // Each trial that's reported really took place.
   claim every link: Link {

@@ -16,7 +16,7 @@ import ./links { Link }
 import ./memory { Memory }
 import ./modes { Mode, Timing }
 import ./repair { read_intact_block }
-import ./report { Report }
+import ./report { Report, has_any_mode }
 import ./wishes { Wish, Wishes }
 
 pub data Connection { mode: Mode, timing: Timing, link: Link, report: Report }
@@ -130,6 +130,11 @@ pub fn Driver.connect(edit self) -> Connection fails NoPicture uses Connector {
   }
 
   claim if fails :no_link(report) { report.chosen is none and @is_from_this_call(report) }
+
+  // If the two ends have no mode in common, the cable isn't tried.
+  claim if fails :no_link(report) and not has_any_mode(report.abilities, @limits) {
+    Connector.probe never called
+  }
 
   // It doesn't give up without cause.
   claim (fails :unplugged) == every Connector.plug returned answer { answer is none }

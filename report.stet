@@ -144,7 +144,9 @@ pub fn Report.why_not(self, mode: Mode) -> Reason? {
   }
 
   // A wish is only blamed for a mode that both ends allow, and it's the one that decided.
-  claim (result is some(:wish(_))) == (suits_both and @is_passed_over(mode))
+  spec lost_by_wishes =
+    @chosen is some(shown) and mode.outranks(shown) and @wishes.prefers(shown, mode)
+  claim (result is some(:wish(_))) == (suits_both and lost_by_wishes)
   claim if result is some(:wish(wish)) {
     @chosen is some(chosen)
       and wish == @wishes.deciding_wish(chosen, mode)
@@ -164,8 +166,7 @@ pub fn Report.why_not(self, mode: Mode) -> Reason? {
     }
   }
 
-  claim (result is not none)
-    == (is_ruled_out(@abilities, @limits, @trials, mode) or @is_passed_over(mode))
+  claim (result is not none) == (is_ruled_out(@abilities, @limits, @trials, mode) or lost_by_wishes)
 
   if not @abilities.modes.has(some(mode)) { return :not_listed }
   if not @abilities.supports_mode(mode) { return :pixel_clock }
