@@ -3,9 +3,11 @@
 import handshake { Driver }
 import handshake/capabilities { Abilities, mode_entries }
 import handshake/connector { Connector }
+import handshake/limits { Limits }
 import handshake/modes { Mode }
 import handshake/report { Report }
 import handshake/simulator { Cable, Hall, Projector }
+import handshake/wishes { Shape, Wishes }
 
 const modern = Abilities {
   id: 1001,
@@ -47,6 +49,17 @@ fn main() {
 
   hall.cable = Cable(25, wear: [30, 0, 0, 0])
   connect("Someone rolls a lectern over the cable", edit driver, edit hall)
+
+  hall.cable = Cable(10)
+  hall.plug_in(Projector(modern))
+  driver.limits = Limits { max_rate: :high, max_lanes: 2 }
+  connect("An evening class, through a two-lane dock", edit driver, edit hall)
+
+  driver.wishes = Wishes { least_refresh_hz: 60, shape: Shape { width: 21, height: 9 } }
+  connect("The class watches a wide film, and wishes for 60 Hz and 21:9", edit driver, edit hall)
+
+  driver.limits.max_pixel_clock_khz = 50_000
+  connect("A guest brings a very old laptop", edit driver, edit hall)
 }
 
 fn connect(scene: Str, edit driver: Driver, edit hall: Hall) {
@@ -65,6 +78,7 @@ fn connect(scene: Str, edit driver: Driver, edit hall: Hall) {
   repair = if report.is_repaired { " (repaired by voting)" } else { "" }
   probes = report.probes().with_noun("probe", "probes")
   Console.print("  Showing {connection.mode}, on {connection.link}")
+  for wish in connection.missed_wishes() { Console.print("  Misses the wish for {wish}") }
   Console.print("  Took {hall.elapsed - start}: {reads}{repair} and {probes}")
   print_rejections(report)
 }

@@ -27,5 +27,21 @@ test "the lecturer's day" {
       No picture: no mode suits both the projector and the cable
       Not 1600x1200 at 60 Hz, 8-bit: its pixel clock of 124,488 kHz is beyond the projector
       Not 1280x800 at 60 Hz, 8-bit: it needs 1,611,744 kb/s, but on 1 lane at 2700 Mb/s, lane 0 is too weak at full strength
+    An evening class, through a two-lane dock
+      Showing 3840x2160 at 30 Hz, 8-bit, on 2 lanes at 5400 Mb/s
+      Took 9ms: 1 read and 1 probe
+      Not 3840x2160 at 60 Hz, 8-bit: it needs 12,542,736 kb/s, which is beyond this projector's links within the computer's limit of 2 lanes at 5400 Mb/s
+    The class watches a wide film, and wishes for 60 Hz and 21:9
+      Showing 1920x1080 at 60 Hz, 8-bit, on 2 lanes at 5400 Mb/s
+      Misses the wish for a shape of 21:9
+      Took 9ms: 1 read and 1 probe
+      Not 3840x2160 at 60 Hz, 8-bit: it needs 12,542,736 kb/s, which is beyond this projector's links within the computer's limit of 2 lanes at 5400 Mb/s
+      Not 3840x2160 at 30 Hz, 8-bit: it loses on the wish for a refresh of at least 60 Hz
+    A guest brings a very old laptop
+      No picture: the computer's limits rule out every mode that the projector can show
+      Not 3840x2160 at 60 Hz, 8-bit: its pixel clock of 522,614 kHz is beyond the computer's limit of 50,000 kHz
+      Not 1920x1080 at 60 Hz, 8-bit: its pixel clock of 133,320 kHz is beyond the computer's limit of 50,000 kHz
+      Not 1280x720 at 59.94 Hz, 8-bit: its pixel clock of 60,405 kHz is beyond the computer's limit of 50,000 kHz
+      Not 3840x2160 at 30 Hz, 8-bit: its pixel clock of 257,661 kHz is beyond the computer's limit of 50,000 kHz
     """
 }
