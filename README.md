@@ -1,5 +1,5 @@
 # handshake
-A display output driver for lecture halls. It reads a projector's capability block, repairs it by rereading, trains a long cable lane by lane, and falls back to the best picture that the link can carry. It remembers what worked, and says why each better mode was rejected.
+A display output driver for lecture halls. It reads a projector's capability block, repairs it by rereading, trains a long cable lane by lane, and falls back to the best picture that the link can carry. It keeps to the computer's limits, follows the lecturer's wishes, remembers what worked, and says why each better mode was rejected.
 
 Add it to a program with `stet add PATH hall/handshake`. This one connects to a simulated projector over 30 m of noisy cable:
 
@@ -32,22 +32,51 @@ Showing 1920x1080 at 60 Hz, 8-bit, on 4 lanes at 2700 Mb/s
 Not 3840x2160 at 60 Hz, 8-bit: it needs 12,542,736 kb/s, but on 2 lanes at 8100 Mb/s, lane 0 is too weak at full strength
 ```
 
-demo/main.stet goes through a lecturer's day, with failures and a swap. Build it with `stet build demo/main.stet -o tmp/demo`, and run `tmp/demo`.
+demo/main.stet goes through a lecturer's day, with failures, a swap, wishes and limits. Build it with `stet build demo/main.stet -o tmp/demo`, and run `tmp/demo`.
 
 | Call | What it does |
 |-|-|
 | `driver.connect()` | Does a whole handshake and starts the picture, or fails with a `NoPicture` that says why. Keep the same driver, since it holds the remembered settings. |
-| `driver.poll()` | Returns none if this driver started the picture, its lanes are locked and the plug count hasn't changed. Otherwise it connects. Call it from time to time, which also retries after a failure. |
-| `report.rejections()` | Lists the modes that outrank the chosen one, each with its reason. The failure `:no_link` has a report too. |
+| `driver.poll()` | Returns none if this driver started the picture, its lanes are locked, and the plug count, the wishes and the limits are as they were then. Otherwise it connects. Call it from time to time, which also retries after a failure. |
+| `driver.wishes`, `driver.limits` | Can be read and set at any time, as below. |
+| `connection.missed_wishes()` | Lists the wishes that its mode misses, in the order that they count. |
+| `report.rejections()` | Lists the modes that outrank the chosen one, with the wishes or without them. They're best first with the wishes, each with its reason. The failure `:no_link` has a report too. |
 | `report.why_not(mode)` | Gives the reason for one mode. |
 | `mode.timing()` | Works out the porches, syncs and pixel clock. |
 
 To drive other hardware, provide the six operations of the port in connector.stet. They may block, as `io.File.read_exact` does, but the compiler refuses one that waits, as `tasks.sleep` and `io.read` do. The block's layout is at the top of capabilities.stet.
 
+## Wishes and limits
+For a lecturer who wants a smaller picture and has a two-lane dock, add `import hall/handshake/wishes { Resolution }` to the program above, and put these lines before its `with`:
+
+```stet
+driver.wishes.largest_size = Resolution { width: 1920, height: 1080 }
+driver.limits.max_lanes = 2
+```
+```
+Showing 1920x1080 at 60 Hz, 8-bit, on 2 lanes at 2700 Mb/s
+Not 3840x2160 at 60 Hz, 8-bit: it loses on the wish for a size of at most 1920x1080
+```
+
+| Field | Example | Meaning |
+|-|-|-|
+| `limits.max_rate` | `:high` | No faster link is probed. The rates are `:low`, `:medium`, `:high` and `:ultra`. |
+| `limits.max_lanes` | `2` | No wider link is probed. It's 1, 2 or 4. |
+| `limits.max_pixel_clock_khz` | `300_000` | No mode with a faster pixel clock is sent. |
+| `wishes.least_refresh_hz` | `60` | A mode meets it if its refresh, rounded to the nearest hertz with halves going up, is at least that. Of two that miss, the higher rounded refresh wins. |
+| `wishes.shape` | `Shape { width: 16, height: 9 }` | A mode meets it if its width over its height is within 1% of that ratio, inclusive. Two that miss tie. |
+| `wishes.largest_size` | `Resolution { width: 1920, height: 1080 }` | A mode meets it if neither its width nor its height is greater. Of two that miss, fewer pixels win. |
+
+Wishes count in that order, and rule nothing out. A mode that meets one beats a mode that misses it, and a tie goes to the next.
+
+Each stays until it's changed, whichever projector is plugged in, and counts from the next `poll` or `connect`. To clear one, set it to `none`, and to clear them all, assign `Wishes {}` or `Limits {}`. The types are in hall/handshake/wishes and hall/handshake/limits. They can't hold an impossible value, so check a number from outside with `LaneCount.of(n)`, `Kilohertz.of(n)` or `Positive.of(n)`, which return none for one.
+
+A rejection's reason is the first that applies: the projector's pixel clock or fastest link, the computer's pixel clock or links, the wish on which the mode lost if it only outranks the chosen one without the wishes, and failed training. If the limits alone leave no mode, the handshake fails with `:no_link` and no probe, and its text blames the computer.
+
 ## How it works
 1. **Reading.** The block is read up to 15 times, until one copy, or the copies' bit-by-bit majority, passes its CRC-32.
-2. **Ranking.** More pixels win, then a faster refresh, then deeper color, then the wider picture.
-3. **Training.** There are 12 links: 1, 2 or 4 lanes at 1620, 2700, 5400 or 8100 Mb/s, of which 80% carries the picture. Those that would give the best mode go first. Each gets up to 48 probes, in which every lane searches for its own strength. A lane is given up after eight searches in which it never locked.
+2. **Ranking.** The wishes come first. After those, more pixels win, then a faster refresh, then deeper color, then the wider picture.
+3. **Training.** There are 12 links: 1, 2 or 4 lanes at 1620, 2700, 5400 or 8100 Mb/s, of which 80% carries the picture. Of those that both ends allow, the ones that would give the best mode go first. Each gets up to 48 probes, in which every lane searches for its own strength. A lane is given up after eight searches in which it never locked.
 4. **Remembering.** After a success, the next handshake with that projector starts each search where it ended. That takes one probe on a good cable, and 8 more for each better link that's still too weak or too strong, 16 if a lane has no window, or 48 if it gets no answers.
 
 In the simulator a read takes 4 ms and a probe 5 ms, so no handshake takes over 2.94 s. The driver's own work in the longest one was timed at about 13 µs. A quiet 30 m cable takes 194 ms, and 129 ms once it's remembered.
@@ -68,15 +97,17 @@ In those runs no trial blamed a sound lane at one dropout in ten. At two in ten 
 
 ## What's proved
 These hold whatever the projector answers and whatever has been remembered, as long as the Connector's operations return.
-- **The mode.** The one that's sent is the highest-ranked that the projector supports and the trained link carries. The ranking is as above, no two modes tie, and bandwidth is compared without rounding, at the pixel clock that's sent, which is a whole number of kilohertz. A better mode is only given up when every link that could carry it has been tried and has failed, or when it's beyond the projector.
+- **The mode.** The one that's sent is the highest-ranked, by the wishes, that the projector supports, the computer's limits allow and the trained link carries. The ranking is as above, no two modes tie, and bandwidth is compared without rounding, at the pixel clock that's sent, which is a whole number of kilohertz. A better mode is only given up when every link that could carry it has been tried and has failed, or when it's beyond the projector or the computer.
+- **Limits.** No link is probed, and no mode is started, that's beyond them. If they leave no mode, there's no probe.
+- **Wishes.** A mode meets, misses and wins on each as the table says, and `missed_by` lists just those that it misses. With none set, the ranking is the plain one. Training only ends with no picture once every link that would have given one without the wishes has failed. So on a quiet cable, where a link locks if it can, they never cost the picture. No handshake or poll changes the wishes or the limits, and a report has those of its own handshake.
 - **The picture.** It's only started after a probe in which the projector said that every lane of its link had locked. It's off during training and after any failure, and the `Connection` has the mode and the link that were used.
 - **The end.** A handshake ends within 15 reads and 576 probes. Nothing in `connect`, `poll`, a report or their texts can panic (proved.stet). That leaves out the Connector's provider, and the simulator does panic if it's misused.
 - **Swaps.** The mode comes from a block that was read in this handshake. The plug count is taken before the first read, and again after the last read, the last probe and the start of the picture. The handshake fails with `replugged` exactly when those differ. So a replaced projector doesn't keep the old one's mode past the next `poll`, provided that the hardware counts every plugging. If the swap comes just as the picture starts, the driver stops it two calls later. Only the hardware can stop it sooner, as connector.stet says.
 - **The block.** It's only believed if it passes its checksum, and it's either one copy or the copies' bit-by-bit majority. Reading only fails after 15 reads, if no copy is intact and nor is the majority of them all. The abilities are what the block's bytes say, and a block is only refused for a flaw that it has.
 - **Training.** A link's fault agrees with the projector's answers on that link. A lane is only blamed if it never locked on that link and each of its strengths has been ruled out eight times, so seven wrong answers can't be the cause. Eight can. If every probe gets a true answer and each of a link's lanes has a strength that works, the link locks, whatever was remembered. That it does so on a noisy cable is only tested.
-- **Reasons.** `rejections` has each better mode once, best first, with a reason that agrees with the block and with how training went. A failed link that it names is the least that could have carried the mode. The words for each reason are only tested.
+- **Reasons.** `rejections` has each mode that's better with the wishes or without them once, best first with the wishes. Its reason is the first that applies, and agrees with the block, the limits, the wishes and how training went. A failed link that it names is the least that both ends allow and that could have carried the mode. The words for each reason are only tested.
 - **Memory.** Training is given what was remembered for this projector's id, and a failed handshake changes nothing that's remembered. Remembering one projector may forget another's settings, but never alters them.
-- **`poll`.** It leaves the picture alone exactly when the lanes are locked, this driver's latest handshake succeeded, and the plug count is still that handshake's. It then makes no read, probe or blank. Otherwise it calls `connect` once, and passes on its result or failure.
+- **`poll`.** It leaves the picture alone exactly when the lanes are locked, this driver's latest handshake succeeded, and the plug count, the wishes and the limits are still that handshake's. It then makes no read, probe or blank. Otherwise it calls `connect` once, and passes on its result or failure.
 - **Timings.** A timing has the mode's size, its refresh to within a kilohertz of pixel clock, and at least 460 µs between frames.
 
 The proofs take the projector at its word. They can't rule out a lane that's wrongly reported as locked, or damage that happens to pass a CRC-32.
@@ -84,10 +115,11 @@ The proofs take the projector at its word. They can't rule out a lane that's wro
 ## What's only tested
 - The definitions that those proofs use: what a projector supports, the links' rates and the CRC-32 itself. They're compared with known values, and whole handshakes with a plain model. So are a timing's porches and syncs, and the blocks that `encode` writes.
 - That training still locks after one wrong answer. It's tried with each lane wrong alone, for every range of working strengths and every remembered strength.
-- The 1% at one dropout in ten. It's tried with 5,000 seeds on 20 and 30 m, and on all five lengths with generated settings in the memory.
+- The 1% at one dropout in ten. It's tried with 5,000 seeds on 20 and 30 m, and on all five lengths with generated settings in the memory, and under each limit on the links, with and without a wish for 60 Hz.
 - That the most reads and probes come to under 3 seconds in the simulator.
 - That 15 reads are enough for a noisy cable. It's tried with one bit in twenty flipped.
 - That remembered settings shorten the next handshake, that the remembered link goes first in a tie, and which projector is forgotten when the memory is full.
+- The order of `missed_wishes`, and that the links with the wished-for mode are trained first.
 - The text of every failure, fault and rejection.
 - That `poll` mends a lost picture, or one that was started on a false lock.
 - The simulator. The driver has never been run on real hardware.
