@@ -1,8 +1,8 @@
 # Notes
 
 ## Open questions about the spec
-- **Does "existing programs run unchanged" cover one that matches on every `Reason`?** The new reasons are new cases, and Stet has a match name every case. So such a match needs three more arms, or an `else`, before it compiles again. With nothing set they never occur. Passing them off as old cases would break rule 7.
-- **Is 32:18 the same wish as 16:9?** They rank modes alike, but each is read back and told as it was set. So `poll` takes one for a change from the other, and connects again. The same goes for setting a limit that rules nothing out.
+- **Should the earlier block be used after the plug has been pulled?** The ticket makes no exception, but rule 3 outranks it: with no readable block, the driver can't tell the same projector from a replacement. So the earlier block is only used while the plug count is the one that it was read under. After any replugging, even of the same projector, a block that can't be repaired gives no picture, until a handshake has read one and given a picture.
+- **May one Driver be moved between connectors?** It's taken to stay with one, whose plug count never repeats. Two connectors that give the same count look like one projector, so a driver that's moved could use the first one's block for the second. Telling them apart would need a new operation on the Connector.
 
 ## Rules that must always hold
 1. I get the highest-ranked mode, by my wishes, that the projector, the computer and the trained link all support. Bandwidth is compared exactly, so a mode that just fits is used, and one that's a bit over isn't.
@@ -15,6 +15,8 @@
 8. With one dropout in ten, at most 1% of handshakes miss the best mode, on cables of 3, 10, 20, 30 and 50 m, whatever is remembered.
 9. No handshake probes a link or starts a mode that's beyond my computer's limits, even if the link is remembered. Exactly at a limit is allowed.
 10. Wishes never cost me a picture: on a quiet cable, if I'd get one without them, I get one with them.
+11. Once I've had a picture, damage to the block alone doesn't leave me without one. If the plug has been pulled since, rule 3 comes first.
+12. A report says that it rests on the earlier block exactly when it does.
 
 ## Settled by the owner
 - **Swaps.** The hardware isn't trusted to stop the picture when the plug is pulled. `poll` leaves a picture alone only if its lanes are locked, this driver started it, and the plug count, the wishes and the limits are what they were then. Otherwise it connects, even if the same projector came back.
@@ -22,7 +24,9 @@
 - **Noise.** Lecturers would rather wait than lose the best mode, within rules 2 and 8. Heavier noise may cost a mode or blame a sound lane, and README.md has the figures.
 - **Remembering.** Picture quality comes before saving probes. Remembering still shortens the next connection on an unchanged quiet cable, to one probe where the first link tried locks.
 - **The ranking.** Wishes come first: a least refresh, then a shape, then a largest size. After those, more pixels win, then a faster refresh, then deeper color, then the wider picture. So with no wishes, 4K at 30 Hz beats 1080p at 60 Hz.
-- **A block that can't be repaired** gives no picture, and 15 reads are enough.
+- **A block that can't be repaired** in 15 reads is replaced by the earlier block, which is that of this driver's last handshake that gave a picture. Failed handshakes don't forget it. A block that's read intact or repaired always counts, even if it's then refused. With no earlier block, or no answer to any read, there's no picture.
+- **New reasons.** A program that matches on every `Reason` may need new arms.
+- **Wishes and limits are compared as they were set,** so `poll` takes 32:18 for a change from 16:9.
 - **One probe's lock is believed.** A false one can start a bad picture, which the next `poll` mends.
 - **Bandwidth is compared at the pixel clock that's sent,** which is rounded down to a whole kilohertz. So 994x814 at 60 Hz fits 1 lane at 1620 Mb/s.
 - **Real hardware isn't required,** so the Connector's operations needn't wait.
@@ -42,6 +46,7 @@
 - `why_not` also gives a reason for a mode that outranks the chosen one in neither ranking, if the projector, the computer or training ruled it out. It never gives a wish for one.
 - Changing the wishes or the limits doesn't touch a running picture, even one that's beyond the new limits, until the next `poll` or `connect`.
 - Settings are remembered for the 16 projectors that most recently gave a picture, by their ids, and only for as long as the Driver is kept. A failed handshake changes nothing that's remembered.
+- One damaged copy among 14 lost answers counts as damage and not as silence, so the earlier block is used.
 - Pulling the plug during a handshake ends it with `replugged`, even if the same projector comes back. The next `poll` or `connect` starts afresh.
-- While the picture is sound, `poll` doesn't look for a better one, since training blanks the screen.
+- While the picture is sound, `poll` doesn't look for a better one, since training blanks the screen. Nor does it reread the block for a picture that rests on the earlier one.
 - If two listed modes have the same timing and depth, the simulator's screen names the better one.
