@@ -8,7 +8,8 @@ import ./links { Link, max_lanes }
 import ./modes { Depth, Timing }
 
 // Counts the times that something has been plugged in. The hardware must count every one, since
-// this is how the driver notices a swap that happened between two of its calls.
+// this is how the driver notices a swap that happened between two of its calls. A count must
+// never come round again, or a replacement could be given the earlier projector's block.
 pub type Plug = distinct u64
 
 pub const max_strength = 15

@@ -7,7 +7,7 @@ pub module
 // simulator panics on purpose if a driver misuses it.
 must only panic explicitly
 
-import ./capabilities { BadBlock, decode }
+import ./capabilities { Abilities, BadBlock, decode }
 import ./choice { is_best }
 import ./connector { Connector, Plug }
 import ./fallback { train_best_link }
@@ -43,7 +43,10 @@ NoPicture is Shown {
 // What a picture was chosen under.
 data Conditions { plug: Plug, limits: Limits, wishes: Wishes }
 
-// A driver remembers link settings, but no modes. Each handshake reads those from the projector.
+// What a block said, and the plug that it was read from.
+data EarlierBlock { plug: Plug, abilities: Abilities }
+
+// A driver stays with one connector, since it goes by the plug count to tell projectors apart.
 pub type Driver {
   // These may be changed at any time, and count from the next handshake.
   pub limits: Limits = Limits {},
@@ -52,6 +55,10 @@ pub type Driver {
 
   // This is none if the driver has no picture running.
   chosen_under: Conditions? = none,
+
+  // This is from the last handshake that gave a picture, and stands in for a block that's damaged
+  // beyond repair.
+  earlier_block: EarlierBlock? = none,
 }
 
 pub fn Driver.new() -> Driver {
@@ -172,17 +179,23 @@ pub fn Driver.connect(edit self) -> Connection fails NoPicture uses Connector {
   Connector.blank()
   @chosen_under = none
   plug = Connector.plug() else fail :unplugged
-  reading = read_intact_block() catch problem {
-    check_plug(plug)
+  reading = some(read_intact_block()) catch problem {
     match problem {
-      :silent => fail :silent
-      :damaged => fail :bad_block(:checksum)
+      :silent => {
+        check_plug(plug)
+        fail :silent
+      }
+      :damaged => none
     }
   }
 
   // If two projectors' copies have voted together, the old one's block may have won.
   check_plug(plug)
-  abilities = decode(reading.block) catch problem { fail :bad_block(problem) }
+  abilities = match reading {
+    some(intact) => decode(intact.block) catch problem { fail :bad_block(problem) }
+    none => @earlier_abilities(plug) else fail :bad_block(:checksum)
+  }
+
   outcome = train_best_link(abilities, @memory.recall(abilities.id), @limits, @wishes)
   check_plug(plug)
 
@@ -197,6 +210,7 @@ pub fn Driver.connect(edit self) -> Connection fails NoPicture uses Connector {
   }
 
   @chosen_under = Conditions { plug, limits: @limits, wishes: @wishes }
+  @earlier_block = EarlierBlock { plug, abilities }
   @memory.remember(abilities.id, picture.link, outcome.trials)
   Connection { mode: picture.mode, timing, link: picture.link, report }
 }
@@ -242,6 +256,12 @@ pub fn Driver.poll(edit self) -> Connection? fails NoPicture uses Connector {
   }
 
   @connect()
+}
+
+// Returns none once the plug has been pulled, since the projector may have been replaced.
+fn Driver.earlier_abilities(self, plug: Plug) -> Abilities? {
+  earlier = try @earlier_block
+  if earlier.plug == plug { earlier.abilities } else { none }
 }
 
 spec fn Driver.is_from_this_call(self, report: Report) -> Bool {

@@ -35,6 +35,8 @@ test "each way of having no picture is named, and leaves the screen dark" {
   expect Connector.screen() == :dark
 
   Connector.cable.bit_errors = 0.5
+  expect driver.connect() fails :no_link(_)
+  Connector.plug_in(Projector(modern))
   expect driver.connect() fails :bad_block(:checksum)
   Connector.cable.lost_answers = 1.0
   expect driver.connect() fails :silent

@@ -9,7 +9,7 @@ import ./choice { best_mode, is_possible }
 import ./limits { Kilohertz, Limits }
 import ./links { LaneCount, Link, Rate, link_count }
 import ./modes { Mode }
-import ./repair { Reading }
+import ./repair { Reading, max_reads }
 import ./training { Fault, Trial }
 import ./wishes { Wish, Wishes }
 
@@ -55,16 +55,21 @@ pub type Report {
   // How many times the capability block was read, and whether it had to be rebuilt from the copies.
   pub readonly reads: Size,
   pub readonly is_repaired: Bool,
+
+  // Whether the block was damaged beyond repair, so that the abilities are those of the driver's
+  // last handshake that gave a picture.
+  pub readonly rests_on_earlier_block: Bool,
   pub readonly trials: Trials,
   pub readonly chosen: Mode?,
 }
   claim nothing_better(@abilities, @limits, @wishes, @trials, @chosen)
 
+// There's no reading if the abilities are from the earlier block.
 internal fn Report.new(
   abilities: Abilities,
   limits: Limits,
   wishes: Wishes,
-  reading: Reading,
+  reading: Reading?,
   trials: Trials,
   chosen: Mode?,
 ) -> Report {
@@ -74,8 +79,9 @@ internal fn Report.new(
     abilities,
     limits,
     wishes,
-    reads: reading.reads,
-    is_repaired: reading.is_repaired,
+    reads: reading?.reads else max_reads,
+    is_repaired: reading?.is_repaired else false,
+    rests_on_earlier_block: reading is none,
     trials,
     chosen,
   }
