@@ -158,7 +158,12 @@ fn any_wishes(edit rng: random.Rng) -> Wishes {
 }
 
 // Connects, and compares the probes, the screen and every reason with the model's.
-fn check_handshake(edit driver: Driver, edit hall: Hall, abilities: Abilities) {
+fn check_handshake(
+  edit driver: Driver,
+  edit hall: Hall,
+  abilities: Abilities,
+  is_scrambled: Bool = false,
+) {
   limits = driver.limits
   wishes = driver.wishes
   earlier_probes = Connector.probe.calls.size
@@ -170,6 +175,11 @@ fn check_handshake(edit driver: Driver, edit hall: Hall, abilities: Abilities) {
       (report, List<Wish>())
     }
   }
+
+  expect report.abilities.modes.filter_map(entry => entry)
+    == abilities.modes.filter_map(entry => entry)
+  expect report.rests_on_earlier_block == is_scrambled
+  if is_scrambled { expect report.reads == 15 and not report.is_repaired }
 
   for call in Connector.probe.calls[earlier_probes..] {
     expect Int(call.args.link.rate) <= Int(limits.max_rate else Rate.ultra)
@@ -227,6 +237,50 @@ test "so they are for any values that can be set" (
   for projector in [abilities, any_abilities(edit rng)] {
     hall.plug_in(Projector(projector))
     check_handshake(edit driver, edit hall, projector)
+  }
+}
+
+type Change = nothing | projector | plug | driver | cable | wishes_and_limits
+type Reads = intact | scrambled | lost
+
+test "a scrambled block costs nothing, if there's been a picture since the last plugging" (
+  seed: u64,
+  steps: [(Change, Reads); 16],
+) {
+  var rng = random.new(seed), driver = Driver(), has_had_picture = false
+  var abilities = any_abilities(edit rng), hall = Hall(any_cable(edit rng), seed)
+  hall.plug_in(Projector(abilities))
+  for (change, reads) in steps {
+    match change {
+      :nothing => {}
+      :projector | :plug => {
+        if change == :projector { abilities = any_abilities(edit rng) }
+        hall.plug_in(Projector(abilities))
+        has_had_picture = false
+      }
+      :driver => {
+        driver = Driver()
+        has_had_picture = false
+      }
+      :cable => hall.cable = any_cable(edit rng)
+      :wishes_and_limits => {
+        driver.wishes = any_wishes(edit rng)
+        driver.limits = any_limits(edit rng)
+      }
+    }
+
+    hall.cable.bit_errors = if reads == :scrambled { 0.5 } else { 0.0 }
+    hall.cable.lost_answers = if reads == :lost { 1.0 } else { 0.0 }
+    if reads == :lost {
+      with Connector = edit hall { expect driver.connect() fails :silent }
+      expect hall.screen() == :dark
+    } else if reads == :scrambled and not has_had_picture {
+      with Connector = edit hall { expect driver.connect() fails :bad_block(:checksum) }
+      expect hall.screen() == :dark
+    } else {
+      check_handshake(edit driver, edit hall, abilities, is_scrambled: reads == :scrambled)
+      if hall.screen() != :dark { has_had_picture = true }
+    }
   }
 }
 
