@@ -62,7 +62,7 @@ pub type Driver {
 }
 
 pub fn Driver.new() -> Driver {
-  claim result.chosen_under is none
+  claim result.chosen_under is none and result.earlier_block is none
   claim result.limits == Limits {} and result.wishes == Wishes {}
 
   Driver { memory: Memory() }
@@ -70,11 +70,10 @@ pub fn Driver.new() -> Driver {
 
 // Stops any picture, does a whole handshake, and starts the best picture that it can.
 pub fn Driver.connect(edit self) -> Connection fails NoPicture uses Connector {
-  // What's shown is the best mode, in the block that this call read, for the link that just locked.
+  // What's shown is the best mode, in this projector's block, for the link that just locked.
   claim before Connector.show(timing, depth) {
-    last read_intact_block returned reading
-      and last decode(block) returned abilities
-      and block == reading.block
+    last train_best_link(abilities, _, _, _) returned _
+      and (was_just_read(abilities) or stands_in(old @earlier_block, abilities))
       and last Connector.probe(link, _) returned some(signals)
       and (every lane in 0..link.lanes { signals[lane] == :locked })
       and any entry in abilities.modes {
@@ -138,6 +137,10 @@ pub fn Driver.connect(edit self) -> Connection fails NoPicture uses Connector {
 
   claim if fails :no_link(report) { report.chosen is none and @is_from_this_call(report) }
 
+  // A report says truly which block it rests on.
+  claim if succeeds { names_its_block(result.report, old @earlier_block) }
+  claim if fails :no_link(report) { names_its_block(report, old @earlier_block) }
+
   // If the two ends have no mode in common, the cable isn't tried.
   claim if fails :no_link(report) and not has_any_mode(report.abilities, @limits) {
     Connector.probe never called
@@ -149,6 +152,20 @@ pub fn Driver.connect(edit self) -> Connection fails NoPicture uses Connector {
   claim if fails :bad_block(problem) {
     (problem == :checksum and read_intact_block failed :damaged)
       or any decode failed found { found == problem }
+  }
+
+  // Once there's been a picture on this plug, damage to the block never ends a handshake. Only the
+  // lack of a link can, and then the report shows that every mode was ruled out.
+  claim if is_for_this_plug(old @earlier_block) {
+    not fails :bad_block(:checksum)
+      and if read_intact_block failed :damaged { succeeds or fails :no_link(_) }
+  }
+
+  // The earlier block is that of the last picture, with the plug that it was read from.
+  claim if succeeds {
+    @earlier_block?.abilities == result.report.abilities and is_for_this_plug(@earlier_block)
+  } else {
+    @earlier_block == old @earlier_block
   }
 
   // Training starts from this projector's hints, and only a success changes what's remembered.
@@ -238,6 +255,13 @@ pub fn Driver.poll(edit self) -> Connection? fails NoPicture uses Connector {
   }
 
   claim @limits == old @limits and @wishes == old @wishes
+  claim before Driver.connect(driver) { driver.earlier_block == old @earlier_block }
+  claim if fails { @earlier_block == old @earlier_block }
+  claim if succeeds and result is some(connection) {
+    @earlier_block?.abilities == connection.report.abilities
+      and @earlier_block?.plug == @chosen_under?.plug
+  }
+
   claim never uses Connector except [Connector.is_locked, Connector.plug, Driver.connect]
   claim Connector.is_locked.calls.size == 1
   claim Driver.connect.calls.size == if succeeds and result is none { 0 } else { 1 }
@@ -267,13 +291,44 @@ fn Driver.earlier_abilities(self, plug: Plug) -> Abilities? {
 spec fn Driver.is_from_this_call(self, report: Report) -> Bool {
   report.limits == @limits
     and report.wishes == @wishes
-    and last read_intact_block returned reading
-    and reading.reads == report.reads
-    and reading.is_repaired == report.is_repaired
-    and last decode returned abilities
+    and last train_best_link(abilities, _, _, _) returned outcome
     and abilities == report.abilities
-    and last train_best_link returned outcome
     and outcome.trials == report.trials
+}
+
+spec fn was_just_read(abilities: Abilities) -> Bool {
+  last read_intact_block returned reading
+    and last decode(block) returned decoded
+    and block == reading.block
+    and decoded == abilities
+}
+
+spec fn is_for_this_plug(earlier: EarlierBlock?) -> Bool {
+  earlier is some(known) and every Connector.plug returned plug { plug == known.plug }
+}
+
+// Whether these are the earlier block's abilities, for the same plug, and the projector has
+// answered but given no intact block.
+spec fn stands_in(earlier: EarlierBlock?, abilities: Abilities) -> Bool {
+  read_intact_block called
+    and read_intact_block never returned _
+    and Connector.read_block returned some(_)
+    and is_for_this_plug(earlier)
+    and earlier?.abilities == abilities
+}
+
+spec fn names_its_block(report: Report, earlier: EarlierBlock?) -> Bool {
+  if report.rests_on_earlier_block {
+    stands_in(earlier, report.abilities)
+      and report.reads == 15
+      and Connector.read_block.calls.size == 15
+      and not report.is_repaired
+  } else {
+    was_just_read(report.abilities)
+      and last read_intact_block returned reading
+      and reading.reads == report.reads
+      and reading.is_repaired == report.is_repaired
+  }
 }
 
 spec fn has_plug_changed() -> Bool {
