@@ -58,6 +58,10 @@ fn main() {
   driver.wishes = Wishes { least_refresh_hz: 60, shape: Shape { width: 21, height: 9 } }
   connect("The class watches a wide film, and wishes for 60 Hz and 21:9", edit driver, edit hall)
 
+  hall.cable.bit_errors = 0.5
+  connect("Someone treads on the cable, and it scrambles the block", edit driver, edit hall)
+
+  hall.cable = Cable(10)
   driver.limits.max_pixel_clock_khz = 50_000
   connect("A guest brings a very old laptop", edit driver, edit hall)
 }
@@ -78,6 +82,7 @@ fn connect(scene: Str, edit driver: Driver, edit hall: Hall) {
   repair = if report.is_repaired { " (repaired by voting)" } else { "" }
   probes = report.probes().with_noun("probe", "probes")
   Console.print("  Showing {connection.mode}, on {connection.link}")
+  if report.rests_on_earlier_block { Console.print("  Going by the earlier block") }
   for wish in connection.missed_wishes() { Console.print("  Misses the wish for {wish}") }
   Console.print("  Took {hall.elapsed - start}: {reads}{repair} and {probes}")
   print_rejections(report)

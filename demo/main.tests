@@ -37,6 +37,13 @@ test "the lecturer's day" {
       Took 9ms: 1 read and 1 probe
       Not 3840x2160 at 60 Hz, 8-bit: it needs 12,542,736 kb/s, which is beyond this projector's links within the computer's limit of 2 lanes at 5400 Mb/s
       Not 3840x2160 at 30 Hz, 8-bit: it loses on the wish for a refresh of at least 60 Hz
+    Someone treads on the cable, and it scrambles the block
+      Showing 1920x1080 at 60 Hz, 8-bit, on 2 lanes at 5400 Mb/s
+      Going by the earlier block
+      Misses the wish for a shape of 21:9
+      Took 65ms: 15 reads and 1 probe
+      Not 3840x2160 at 60 Hz, 8-bit: it needs 12,542,736 kb/s, which is beyond this projector's links within the computer's limit of 2 lanes at 5400 Mb/s
+      Not 3840x2160 at 30 Hz, 8-bit: it loses on the wish for a refresh of at least 60 Hz
     A guest brings a very old laptop
       No picture: the computer's limits rule out every mode that the projector can show
       Not 3840x2160 at 60 Hz, 8-bit: its pixel clock of 522,614 kHz is beyond the computer's limit of 50,000 kHz
