@@ -32,16 +32,17 @@ Showing 1920x1080 at 60 Hz, 8-bit, on 4 lanes at 2700 Mb/s
 Not 3840x2160 at 60 Hz, 8-bit: it needs 12,542,736 kb/s, but on 2 lanes at 8100 Mb/s, lane 0 is too weak at full strength
 ```
 
-demo/main.stet goes through a lecturer's day, with failures, a swap, wishes and limits. Build it with `stet build demo/main.stet -o tmp/demo`, and run `tmp/demo`.
+demo/main.stet goes through a lecturer's day, with failures, a swap, wishes, limits and a trodden cable. Build it with `stet build demo/main.stet -o tmp/demo`, and run `tmp/demo`.
 
 | Call | What it does |
 |-|-|
-| `driver.connect()` | Does a whole handshake and starts the picture, or fails with a `NoPicture` that says why. Keep the same driver, since it holds the remembered settings. |
+| `driver.connect()` | Does a whole handshake and starts the picture, or fails with a `NoPicture` that says why. Keep the same driver, since it holds the remembered settings and the earlier block. |
 | `driver.poll()` | Returns none if this driver started the picture, its lanes are locked, and the plug count, the wishes and the limits are as they were then. Otherwise it connects. Call it from time to time, which also retries after a failure. |
 | `driver.wishes`, `driver.limits` | Can be read and set at any time, as below. |
 | `connection.missed_wishes()` | Lists the wishes that its mode misses, in the order that they count. |
 | `report.rejections()` | Lists the modes that outrank the chosen one, with the wishes or without them. They're best first with the wishes, each with its reason. The failure `:no_link` has a report too. |
 | `report.why_not(mode)` | Gives the reason for one mode. |
+| `report.rests_on_earlier_block` | Says whether the block was damaged beyond repair, and the earlier one was used, as below. |
 | `mode.timing()` | Works out the porches, syncs and pixel clock. |
 
 To drive other hardware, provide the six operations of the port in connector.stet. They may block, as `io.File.read_exact` does, but the compiler refuses one that waits, as `tasks.sleep` and `io.read` do. The block's layout is at the top of capabilities.stet.
@@ -73,8 +74,16 @@ Each stays until it's changed, whichever projector is plugged in, and counts fro
 
 A rejection's reason is the first that applies: the projector's pixel clock or fastest link, the computer's pixel clock or links, the wish on which the mode lost if it only outranks the chosen one without the wishes, and failed training. If the limits alone leave no mode, the handshake fails with `:no_link` and no probe, and its text blames the computer.
 
+## When the block can't be reread
+If 15 reads leave the block damaged beyond repair, `connect` and `poll` go on with the *earlier block*, which is that of this driver's last handshake that gave a picture. Handshakes that have failed since don't make it forget that block. The rest is as usual, under the wishes and limits that are set now, and may end in `:no_link`. Either way, the report has `rests_on_earlier_block` set, 15 `reads`, and `is_repaired` false.
+
+- Reading comes first. A block that's read intact or repaired always counts, even if it's then refused for an impossible header.
+- A driver with no earlier block fails with `:bad_block(:checksum)`, and a projector that answers none of the reads with `:silent`.
+- **The earlier block isn't used once the plug has been pulled,** even if the same projector comes back. Without a readable block the driver can't tell it from a replacement, which must never inherit its modes. So that fails with `:bad_block(:checksum)` too.
+- The driver goes by the plug count, so use a Driver with only one connector, or one simulated `Hall`. Another could give the same count for a different projector.
+
 ## How it works
-1. **Reading.** The block is read up to 15 times, until one copy, or the copies' bit-by-bit majority, passes its CRC-32.
+1. **Reading.** The block is read up to 15 times, until one copy, or the copies' bit-by-bit majority, passes its CRC-32. Failing that, the earlier block is used, if there is one for this plug.
 2. **Ranking.** The wishes come first. After those, more pixels win, then a faster refresh, then deeper color, then the wider picture.
 3. **Training.** There are 12 links: 1, 2 or 4 lanes at 1620, 2700, 5400 or 8100 Mb/s, of which 80% carries the picture. Of those that both ends allow, the ones that would give the best mode go first. Each gets up to 48 probes, in which every lane searches for its own strength. A lane is given up after eight searches in which it never locked.
 4. **Remembering.** After a success, the next handshake with that projector starts each search where it ended. That takes one probe on a good cable, and 8 more for each better link that's still too weak or too strong, 16 if a lane has no window, or 48 if it gets no answers.
@@ -102,8 +111,9 @@ These hold whatever the projector answers and whatever has been remembered, as l
 - **Wishes.** A mode meets, misses and wins on each as the table says, and `missed_by` lists just those that it misses. With none set, the ranking is the plain one. Training only ends with no picture once every link that would have given one without the wishes has failed. So on a quiet cable, where a link locks if it can, they never cost the picture. No handshake or poll changes the wishes or the limits, and a report has those of its own handshake.
 - **The picture.** It's only started after a probe in which the projector said that every lane of its link had locked. It's off during training and after any failure, and the `Connection` has the mode and the link that were used.
 - **The end.** A handshake ends within 15 reads and 576 probes. Nothing in `connect`, `poll`, a report or their texts can panic (proved.stet). That leaves out the Connector's provider, and the simulator does panic if it's misused.
-- **Swaps.** The mode comes from a block that was read in this handshake. The plug count is taken before the first read, and again after the last read, the last probe and the start of the picture. The handshake fails with `replugged` exactly when those differ. So a replaced projector doesn't keep the old one's mode past the next `poll`, provided that the hardware counts every plugging. If the swap comes just as the picture starts, the driver stops it two calls later. Only the hardware can stop it sooner, as connector.stet says.
+- **Swaps.** The mode comes from a block that was read in this handshake, or from the earlier block if that was read under the same plug count. The plug count is taken before the first read, and again after the last read, the last probe and the start of the picture. The handshake fails with `replugged` exactly when those differ. So a replaced projector doesn't keep the old one's mode past the next `poll`, provided that the hardware counts every plugging and never repeats a count. If the swap comes just as the picture starts, the driver stops it two calls later. Only the hardware can stop it sooner, as connector.stet says.
 - **The block.** It's only believed if it passes its checksum, and it's either one copy or the copies' bit-by-bit majority. Reading only fails after 15 reads, if no copy is intact and nor is the majority of them all. The abilities are what the block's bytes say, and a block is only refused for a flaw that it has.
+- **The earlier block.** It's that of the last handshake that gave a picture, and no failure changes it. It's only used if the projector answered a read, no intact block came of 15 reads, and the plug count is unchanged. In that case it's always used, and the handshake gives a picture unless it finds no link or the plug is pulled. A report says that it rests on the earlier block exactly when it does, and then gives 15 reads and no repair.
 - **Training.** A link's fault agrees with the projector's answers on that link. A lane is only blamed if it never locked on that link and each of its strengths has been ruled out eight times, so seven wrong answers can't be the cause. Eight can. If every probe gets a true answer and each of a link's lanes has a strength that works, the link locks, whatever was remembered. That it does so on a noisy cable is only tested.
 - **Reasons.** `rejections` has each mode that's better with the wishes or without them once, best first with the wishes. Its reason is the first that applies, and agrees with the block, the limits, the wishes and how training went. A failed link that it names is the least that both ends allow and that could have carried the mode. The words for each reason are only tested.
 - **Memory.** Training is given what was remembered for this projector's id, and a failed handshake changes nothing that's remembered. Remembering one projector may forget another's settings, but never alters them.
@@ -118,6 +128,7 @@ The proofs take the projector at its word. They can't rule out a lane that's wro
 - The 1% at one dropout in ten. It's tried with 5,000 seeds on 20 and 30 m, and on all five lengths with generated settings in the memory, and under each limit on the links, with and without a wish for 60 Hz.
 - That the most reads and probes come to under 3 seconds in the simulator.
 - That 15 reads are enough for a noisy cable. It's tried with one bit in twenty flipped.
+- That a handshake on the earlier block gives the same mode and reasons as the plain model, and that 2,000 reconnections with 15 bits in 100 flipped all give the best picture.
 - That remembered settings shorten the next handshake, that the remembered link goes first in a tie, and which projector is forgotten when the memory is full.
 - The order of `missed_wishes`, and that the links with the wished-for mode are trained first.
 - The text of every failure, fault and rejection.
