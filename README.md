@@ -70,7 +70,7 @@ Not 3840x2160 at 60 Hz, 8-bit: it loses on the wish for a size of at most 1920x1
 
 Wishes count in that order, and rule nothing out. A mode that meets one beats a mode that misses it, and a tie goes to the next.
 
-Each stays until it's changed, whichever projector is plugged in, and counts from the next `poll` or `connect`. To clear one, set it to `none`, and to clear them all, assign `Wishes {}` or `Limits {}`. The types are in hall/handshake/wishes and hall/handshake/limits. They can't hold an impossible value, so check a number from outside with `LaneCount.of(n)`, `Kilohertz.of(n)` or `Positive.of(n)`, which return none for one.
+Each stays until it's changed, whichever projector is plugged in, and counts from the next `poll` or `connect`. To clear one, set it to `none`, and to clear them all, assign `Wishes {}` or `Limits {}`. The types are in hall/handshake/wishes and hall/handshake/limits, apart from `Rate` and `LaneCount`, which are in hall/handshake/links. They can't hold an impossible value, so check a number from outside with `LaneCount.of(n)`, `Kilohertz.of(n)` or `Positive.of(n)`, which return none for one.
 
 A rejection's reason is the first that applies: the projector's pixel clock or fastest link, the computer's pixel clock or links, the wish on which the mode lost if it only outranks the chosen one without the wishes, and failed training. If the limits alone leave no mode, the handshake fails with `:no_link` and no probe, and its text blames the computer.
 
@@ -105,32 +105,36 @@ These are the handshakes that missed the best mode, out of 5,000 (seeds 0 to 4,9
 In those runs no trial blamed a sound lane at one dropout in ten. At two in ten one did in up to 76 handshakes, and at three in ten in up to 1,503, both on 3 m with 70 m remembered. With no dropouts and seven answers in ten lost, 26 to 28 handshakes missed the best mode.
 
 ## What's proved
-These hold whatever the projector answers and whatever has been remembered, as long as the Connector's operations return.
-- **The mode.** The one that's sent is the highest-ranked, by the wishes, that the projector supports, the computer's limits allow and the trained link carries. The ranking is as above, no two modes tie, and bandwidth is compared without rounding, at the pixel clock that's sent, which is a whole number of kilohertz. A better mode is only given up when every link that could carry it has been tried and has failed, or when it's beyond the projector or the computer.
-- **Limits.** No link is probed, and no mode is started, that's beyond them. If they leave no mode, there's no probe.
-- **Wishes.** A mode meets, misses and wins on each as the table says, and `missed_by` lists just those that it misses. With none set, the ranking is the plain one. Training only ends with no picture once every link that would have given one without the wishes has failed. So on a quiet cable, where a link locks if it can, they never cost the picture. No handshake or poll changes the wishes or the limits, and a report has those of its own handshake.
-- **The picture.** It's only started after a probe in which the projector said that every lane of its link had locked. It's off during training and after any failure, and the `Connection` has the mode and the link that were used.
-- **The end.** A handshake ends within 15 reads and 576 probes. Nothing in `connect`, `poll`, a report or their texts can panic (proved.stet). That leaves out the Connector's provider, and the simulator does panic if it's misused.
-- **Swaps.** The mode comes from a block that was read in this handshake, or from the earlier block if that was read under the same plug count. The plug count is taken before the first read, and again after the last read, the last probe and the start of the picture. The handshake fails with `replugged` exactly when those differ. So a replaced projector doesn't keep the old one's mode past the next `poll`, provided that the hardware counts every plugging and never repeats a count. If the swap comes just as the picture starts, the driver stops it two calls later. Only the hardware can stop it sooner, as connector.stet says.
-- **The block.** It's only believed if it passes its checksum, and it's either one copy or the copies' bit-by-bit majority. Reading only fails after 15 reads, if no copy is intact and nor is the majority of them all. The abilities are what the block's bytes say, and a block is only refused for a flaw that it has.
-- **The earlier block.** It's that of the last handshake that gave a picture, and no failure changes it. It's only used if the projector answered a read, no intact block came of 15 reads, and the plug count is unchanged. In that case it's always used, and the handshake gives a picture unless it finds no link or the plug is pulled. A report says that it rests on the earlier block exactly when it does, and then gives 15 reads and no repair.
-- **Training.** A link's fault agrees with the projector's answers on that link. A lane is only blamed if it never locked on that link and each of its strengths has been ruled out eight times, so seven wrong answers can't be the cause. Eight can. If every probe gets a true answer and each of a link's lanes has a strength that works, the link locks, whatever was remembered. That it does so on a noisy cable is only tested.
-- **Reasons.** `rejections` has each mode that's better with the wishes or without them once, best first with the wishes. Its reason is the first that applies, and agrees with the block, the limits, the wishes and how training went. A failed link that it names is the least that both ends allow and that could have carried the mode. The words for each reason are only tested.
-- **Memory.** Training is given what was remembered for this projector's id, and a failed handshake changes nothing that's remembered. Remembering one projector may forget another's settings, but never alters them.
-- **`poll`.** It leaves the picture alone exactly when the lanes are locked, this driver's latest handshake succeeded, and the plug count, the wishes and the limits are still that handshake's. It then makes no read, probe or blank. Otherwise it calls `connect` once, and passes on its result or failure.
-- **Timings.** A timing has the mode's size, its refresh to within a kilohertz of pixel clock, and at least 460 µs between frames.
+These hold whatever the projector answers and whatever has been remembered, as long as the Connector's operations return. They have three gaps in common:
+- They take the projector at its word. They can't rule out a lane that's wrongly reported as locked, or damage that happens to pass a CRC-32.
+- They tell projectors apart by the plug count alone. So the hardware must count every plugging and never repeat a count, and a Driver must stay with one connector. One that's moved can send the last projector's mode to the next.
+- They're proved of one call at a time. That `poll` doesn't disturb the remembered settings, or the driver's record of which wishes and limits chose the picture, is only tested.
 
-The proofs take the projector at its word. They can't rule out a lane that's wrongly reported as locked, or damage that happens to pass a CRC-32.
+The rules are:
+- **The mode.** You get the highest-ranked mode, by your wishes, that the projector supports, the computer's limits allow and the trained link carries. A better one is only given up if it's beyond the projector or the computer, or if every link that could carry it has been tried and has failed.
+- **Ranking and bandwidth.** The ranking is as above, and no two modes tie. Bandwidth is compared without rounding, at the pixel clock that's sent, which is a whole number of kilohertz.
+- **Limits.** No link is probed, and no mode is started, that's beyond them. If they leave no mode, there's no probe.
+- **Wishes.** Each works as the table says, and with none set, the ranking is the plain one. They never cost the picture on a quiet cable, since training doesn't give up until every link that would have given one without them has failed. No handshake or poll changes the wishes or the limits, and a report has those of its own handshake. What `missed_wishes` lists is only tested.
+- **The picture.** It's only started once the projector has said, in the latest probe, that every lane of the link has locked. It's off during training and after any failure. The `Connection` has the mode and the link that were used.
+- **The end.** A handshake ends within 15 reads and 576 probes. Nothing in `connect`, `poll`, a report or their texts can panic (proved.stet). The Connector's provider still can, as the simulator does if it's misused.
+- **Swaps.** A replacement never inherits the old projector's modes. The mode comes from a block that was read in this handshake, or from the earlier block if the plug hasn't been pulled since. The driver looks at the plug count before its first read and after it has started the picture, as well as in between, and fails with `:replugged` exactly when it sees a change. A picture that's already running can reach a replacement until that handshake ends, or until the next `poll`. Only the hardware can stop it sooner, as connector.stet says.
+- **The block.** It's only believed if it passes its checksum, and it's either one copy or the copies' bit-by-bit majority. Reading only fails after 15 reads, if no copy is intact and nor is the majority of them all. The abilities are what the block's bytes say, and `decode` only refuses a block for a flaw that it has. That `connect` never turns down a sound block is only tested.
+- **The earlier block.** It's that of the last handshake that gave a picture, and no failure changes it. It's used exactly when the projector answered a read, 15 reads gave no intact block, and the plug hasn't been pulled since that picture. The handshake then gives a picture, unless it finds no link or the plug is pulled. A report says that it rests on the earlier block exactly when it does, and then gives 15 reads and no repair.
+- **Training.** If every probe gets a true answer, and each of a link's lanes has a strength that works, the link locks. That it does so on a noisy cable is only tested. A failed link's fault agrees with what the projector answered on that link. A lane is only blamed if it never locked there, and each of its strengths was ruled out eight times. So it takes at least eight wrong answers to get a sound lane blamed.
+- **Reasons.** `rejections` lists, once each and best first, the modes that outrank the chosen one with the wishes or without them. Each has the first reason that applies, and that reason agrees with the block, the limits, the wishes and how training went. If it's failed training, it names the link with the least bandwidth that both ends allow and that could have carried the mode.
+- **Memory.** Training is given what was remembered for this projector's id, and a failed handshake changes nothing that's remembered. Remembering one projector may forget another's settings, but never alters them.
+- **`poll`.** It leaves the picture alone exactly when the lanes are locked, this driver's latest handshake succeeded, and the plug count, the wishes and the limits are as the driver recorded them then. In that case it doesn't read, probe or blank. Otherwise it calls `connect` once, and passes on its result or failure.
+- **Timings.** A timing has the mode's size, and leaves at least 460 µs between frames. Its pixel clock is the one that gives the mode's refresh, rounded down to a whole kilohertz. Both figures rest on adding up the porches and syncs, which is only tested.
 
 ## What's only tested
-- The definitions that those proofs use: what a projector supports, the links' rates and the CRC-32 itself. They're compared with known values, and whole handshakes with a plain model. So are a timing's porches and syncs, and the blocks that `encode` writes.
+- The definitions that those proofs use: what a projector supports, the links' rates and the CRC-32 itself. They're compared with known values, and whole handshakes with a plain model. So are a timing's porches and syncs, their totals, and the blocks that `encode` writes.
 - That training still locks after one wrong answer. It's tried with each lane wrong alone, for every range of working strengths and every remembered strength.
 - The 1% at one dropout in ten. It's tried with 5,000 seeds on 20 and 30 m, and on all five lengths with generated settings in the memory, and under each limit on the links, with and without a wish for 60 Hz.
 - That the most reads and probes come to under 3 seconds in the simulator.
 - That 15 reads are enough for a noisy cable. It's tried with one bit in twenty flipped.
 - That a handshake on the earlier block gives the same mode and reasons as the plain model, and that 2,000 reconnections with 15 bits in 100 flipped all give the best picture.
 - That remembered settings shorten the next handshake, that the remembered link goes first in a tie, and which projector is forgotten when the memory is full.
-- The order of `missed_wishes`, and that the links with the wished-for mode are trained first.
+- Which wishes `missed_wishes` lists and their order, and that the links with the wished-for mode are trained first.
 - The text of every failure, fault and rejection.
 - That `poll` mends a lost picture, or one that was started on a false lock.
 - The simulator. The driver has never been run on real hardware.
