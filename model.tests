@@ -284,6 +284,45 @@ test "a scrambled block costs nothing, if there's been a picture since the last 
   }
 }
 
+type HallNumber = Int where 0 <= it < 3
+data Visit { hall: HallNumber, is_replaced: Bool, is_scrambled: Bool }
+
+// The halls begin alike but for their projectors, and each keeps the picture that it was left with.
+test "among several halls, a picture and its block only count on the plugging that gave them" (
+  seed: u64,
+  visits: [Visit; 16],
+) {
+  var rng = random.new(seed), driver = Driver()
+  var halls = List.filled_by(3, _ => Hall(Cable(10), seed))
+  var projectors = List.filled_by(3, _ => any_abilities(edit rng))
+  for at in 0..3 { halls[at].plug_in(Projector(projectors[at])) }
+
+  // This is none once that projector has been replaced.
+  var last_picture_in: HallNumber? = none, has_failed_since = false
+  for visit in visits {
+    edit hall = halls[visit.hall]
+    if visit.is_replaced {
+      projectors[visit.hall] = any_abilities(edit rng)
+      hall.plug_in(Projector(projectors[visit.hall]))
+      if last_picture_in == visit.hall { last_picture_in = none }
+    }
+
+    hall.cable.bit_errors = if visit.is_scrambled { 0.5 } else { 0.0 }
+    is_left_alone = with Connector = edit hall {
+      (driver.poll() is none) catch _ { false }
+    }
+
+    is_known = last_picture_in == visit.hall
+    has_block = is_known or not visit.is_scrambled
+    best = if has_block { best_picture(projectors[visit.hall], hall.cable) } else { none }
+    expect hall.screen() == if best is some(mode) { Screen.picture(mode) } else { Screen.dark }
+    expect is_left_alone == (is_known and not has_failed_since)
+
+    has_failed_since = best is none
+    if best is not none { last_picture_in = visit.hall }
+  }
+}
+
 type Step = swap_projector | swap_cable | replug
 
 test "through any changes, the picture is the best that the hall allows" (
