@@ -1,13 +1,12 @@
 # Notes
 
 ## Open questions about the spec
-- **Should the earlier block be used after the plug has been pulled?** The ticket makes no exception, but rule 3 outranks it: with no readable block, the driver can't tell the same projector from a replacement. So the earlier block is only used while the plug count is the one that it was read under. After any replugging, even of the same projector, a block that can't be repaired gives no picture, until a handshake has read one and given a picture.
-- **May one Driver be moved between connectors?** It's taken to stay with one, whose plug count never repeats. Two connectors that give the same count look like one projector, so a driver that's moved could use the first one's block for the second. Telling them apart would need a new operation on the Connector.
+None.
 
 ## Rules that must always hold
 1. I get the highest-ranked mode, by my wishes, that the projector, the computer and the trained link all support. Bandwidth is compared exactly, so a mode that just fits is used, and one that's a bit over isn't.
 2. The handshake always ends within a fixed number of attempts, and within 3 simulated seconds, whatever the projector answers.
-3. A replaced projector never inherits the previous one's mode list, even if it's swapped in the middle of a handshake. It never keeps the previous one's mode past the next `poll`, even if the lanes stay locked.
+3. A projector never gets another's mode list, even if it's swapped in the middle of a handshake, or I take the driver to a connector with another id. It never keeps the previous one's mode past the next `poll`, even if the lanes stay locked.
 4. A capability block that fails its checksum is never believed.
 5. A picture is only sent over a link whose lanes have all locked, and a failed handshake leaves none running.
 6. Remembered settings save me time, and never stop a better picture from being tried. On a quiet cable, I get the same mode whatever is remembered.
@@ -15,11 +14,15 @@
 8. With one dropout in ten, at most 1% of handshakes miss the best mode, on cables of 3, 10, 20, 30 and 50 m, whatever is remembered.
 9. No handshake probes a link or starts a mode that's beyond my computer's limits, even if the link is remembered. Exactly at a limit is allowed.
 10. Wishes never cost me a picture: on a quiet cable, if I'd get one without them, I get one with them.
-11. Once I've had a picture, damage to the block alone doesn't leave me without one. If the plug has been pulled since, rule 3 comes first.
+11. Once I've had a picture, damage to the block alone doesn't leave me without one. On another connector, or if the plug has been pulled since, rule 3 comes first.
 12. A report says that it rests on the earlier block exactly when it does.
 
 ## Settled by the owner
-- **Swaps.** The hardware isn't trusted to stop the picture when the plug is pulled. `poll` leaves a picture alone only if its lanes are locked, this driver started it, and the plug count, the wishes and the limits are what they were then. Otherwise it connects, even if the same projector came back.
+- **Swaps.** The hardware isn't trusted to stop the picture when the plug is pulled. `poll` leaves a picture alone only if its lanes are locked, this driver started it, and the connector, its plug count, the wishes and the limits are what they were then. Otherwise it connects, even if the same projector came back.
+- **A driver may be moved,** with its remembered settings, wishes and limits. The earlier block counts only on the connector and the plugging that gave its picture, so reseating the plug forfeits it, even for the same projector. Connectors that claim the same id needn't be told apart, but two simulated halls mustn't pass for one by default.
+- **No picture** is given with a dead lane 0, since a narrower link uses the lowest-numbered lanes, or with a header that has an unknown rate or lane count.
+- **A change of wishes or limits** makes the next `poll` reconnect, which may fail.
+- **`poll` doesn't look for a better picture,** since training blanks the screen.
 - **A connector has one driver at a time,** so two that take turns needn't be told apart.
 - **Noise.** Lecturers would rather wait than lose the best mode, within rules 2 and 8. Heavier noise may cost a mode or blame a sound lane, and README.md has the figures.
 - **Remembering.** Picture quality comes before saving probes. Remembering still shortens the next connection on an unchanged quiet cable, to one probe where the first link tried locks.
@@ -32,7 +35,6 @@
 - **Real hardware isn't required,** so the Connector's operations needn't wait.
 
 ## Other rules that a user would notice
-- A narrower link uses the lowest-numbered lanes, so a cable whose lane 0 is dead gives no picture.
 - Of the links that give the same picture, the remembered one is tried first, then the one with more bandwidth, and then the slower rate.
 - A lane that has locked once is searched until the link's probes run out. If the link still fails, the reason names no lane.
 - Of a link's bad lanes, the reason names the first whose search has failed twice.
@@ -48,5 +50,6 @@
 - Settings are remembered for the 16 projectors that most recently gave a picture, by their ids, and only for as long as the Driver is kept. A failed handshake changes nothing that's remembered.
 - One damaged copy among 14 lost answers counts as damage and not as silence, so the earlier block is used.
 - Pulling the plug during a handshake ends it with `replugged`, even if the same projector comes back. The next `poll` or `connect` starts afresh.
-- While the picture is sound, `poll` doesn't look for a better one, since training blanks the screen. Nor does it reread the block for a picture that rests on the earlier one.
+- While the picture is sound, `poll` doesn't reread the block, even if the picture rests on the earlier one.
+- A driver has one earlier block. If it comes back to a connector, that block still counts there, unless it has had a picture elsewhere or the plug has been pulled.
 - If two listed modes have the same timing and depth, the simulator's screen names the better one.

@@ -6,7 +6,7 @@ Add it to a program with `stet add PATH hall/handshake`. This one connects to a 
 ```stet
 import hall/handshake { Driver }
 import hall/handshake/capabilities { Abilities, mode_entries }
-import hall/handshake/connector { Connector }
+import hall/handshake/connector { Connector, ConnectorId }
 import hall/handshake/modes { Mode }
 import hall/handshake/simulator { Cable, Hall, Projector }
 
@@ -17,7 +17,8 @@ fn main() {
   ])
 
   abilities = Abilities { id: 7, max_pixel_clock_khz: 600_000, rate: :ultra, lanes: 4, modes }
-  var hall = Hall(Cable { ..Cable(30), bit_errors: 0.01 }), driver = Driver()
+  cable = Cable { ..Cable(30), bit_errors: 0.01 }
+  var hall = Hall(ConnectorId(1), cable), driver = Driver()  // Give each hall its own id.
   hall.plug_in(Projector(abilities))
 
   with Connector = edit hall {
@@ -37,7 +38,7 @@ demo/main.stet goes through a lecturer's day, with failures, a swap, wishes, lim
 | Call | What it does |
 |-|-|
 | `driver.connect()` | Does a whole handshake and starts the picture, or fails with a `NoPicture` that says why. Keep the same driver, since it holds the remembered settings and the earlier block. |
-| `driver.poll()` | Returns none if this driver started the picture, its lanes are locked, and the plug count, the wishes and the limits are as they were then. Otherwise it connects. Call it from time to time, which also retries after a failure. |
+| `driver.poll()` | Returns none if this driver started the picture, its lanes are locked, and the connector, its plug count, the wishes and the limits are as they were then. Otherwise it connects. Call it from time to time, which also retries after a failure. It doesn't look for a better picture, so call `connect` again once the cable is mended or quiet. |
 | `driver.wishes`, `driver.limits` | Can be read and set at any time, as below. |
 | `connection.missed_wishes()` | Lists the wishes that its mode misses, in the order that they count. |
 | `report.rejections()` | Lists the modes that outrank the chosen one, with the wishes or without them. They're best first with the wishes, each with its reason. The failure `:no_link` has a report too. |
@@ -80,7 +81,12 @@ If 15 reads leave the block damaged beyond repair, `connect` and `poll` go on wi
 - Reading comes first. A block that's read intact or repaired always counts, even if it's then refused for an impossible header.
 - A driver with no earlier block fails with `:bad_block(:checksum)`, and a projector that answers none of the reads with `:silent`.
 - **The earlier block isn't used once the plug has been pulled,** even if the same projector comes back. Without a readable block the driver can't tell it from a replacement, which must never inherit its modes. So that fails with `:bad_block(:checksum)` too.
-- The driver goes by the plug count, so use a Driver with only one connector, or one simulated `Hall`. Another could give the same count for a different projector.
+- Nor is it used on another connector.
+
+## Taking a driver to another connector
+Remembered settings, wishes and limits go with the driver. The earlier block, and a poll's leaving a picture alone, count only on the connector and the plugging that gave that picture. So the first poll in a new hall connects, and fails if it can't read the block there.
+
+The driver knows a connector by the `ConnectorId` that `Connector.plug` gives with the plug count. `Hall` takes one, and has no default. **Connectors that claim the same id aren't told apart,** so if their plug counts match too, one's projector can be sent the other's mode. A copy of a `Hall` has the same id as the original.
 
 ## How it works
 1. **Reading.** The block is read up to 15 times, until one copy, or the copies' bit-by-bit majority, passes its CRC-32. Failing that, the earlier block is used, if there is one for this plug.
@@ -107,7 +113,7 @@ In those runs no trial blamed a sound lane at one dropout in ten. At two in ten 
 ## What's proved
 These hold whatever the projector answers and whatever has been remembered, as long as the Connector's operations return. They have three gaps in common:
 - They take the projector at its word. They can't rule out a lane that's wrongly reported as locked, or damage that happens to pass a CRC-32.
-- They tell projectors apart by the plug count alone. So the hardware must count every plugging and never repeat a count, and a Driver must stay with one connector. One that's moved can send the last projector's mode to the next.
+- They tell projectors apart by the connector's id and plug count alone. So each connector must have its own id, count every plugging and never repeat a count.
 - They're proved of one call at a time. That `poll` doesn't disturb the remembered settings, or the driver's record of which wishes and limits chose the picture, is only tested.
 
 The rules are:
@@ -117,13 +123,13 @@ The rules are:
 - **Wishes.** Each works as the table says, and with none set, the ranking is the plain one. They never cost the picture on a quiet cable, since training doesn't give up until every link that would have given one without them has failed. No handshake or poll changes the wishes or the limits, and a report has those of its own handshake. What `missed_wishes` lists is only tested.
 - **The picture.** It's only started once the projector has said, in the latest probe, that every lane of the link has locked. It's off during training and after any failure. The `Connection` has the mode and the link that were used.
 - **The end.** A handshake ends within 15 reads and 576 probes. Nothing in `connect`, `poll`, a report or their texts can panic (proved.stet). The Connector's provider still can, as the simulator does if it's misused.
-- **Swaps.** A replacement never inherits the old projector's modes. The mode comes from a block that was read in this handshake, or from the earlier block if the plug hasn't been pulled since. The driver looks at the plug count before its first read and after it has started the picture, as well as in between, and fails with `:replugged` exactly when it sees a change. A picture that's already running can reach a replacement until that handshake ends, or until the next `poll`. Only the hardware can stop it sooner, as connector.stet says.
+- **Swaps.** A replacement never inherits the old projector's modes. The mode comes from a block that was read in this handshake, or from the earlier block if that came from this connector and the plug hasn't been pulled since. The driver looks at the connector's id and plug count before its first read and after it has started the picture, as well as in between, and fails with `:replugged` exactly when it sees a change. A picture that's already running can reach a replacement until that handshake ends, or until the next `poll`. Only the hardware can stop it sooner, as connector.stet says.
 - **The block.** It's only believed if it passes its checksum, and it's either one copy or the copies' bit-by-bit majority. Reading only fails after 15 reads, if no copy is intact and nor is the majority of them all. The abilities are what the block's bytes say, and `decode` only refuses a block for a flaw that it has. That `connect` never turns down a sound block is only tested.
-- **The earlier block.** It's that of the last handshake that gave a picture, and no failure changes it. It's used exactly when the projector answered a read, 15 reads gave no intact block, and the plug hasn't been pulled since that picture. The handshake then gives a picture, unless it finds no link or the plug is pulled. A report says that it rests on the earlier block exactly when it does, and then gives 15 reads and no repair.
+- **The earlier block.** It's that of the last handshake that gave a picture, and no failure changes it. It's used exactly when the projector answered a read, 15 reads gave no intact block, and that picture was on this connector, whose plug hasn't been pulled since. The handshake then gives a picture, unless it finds no link or the plug is pulled. A report says that it rests on the earlier block exactly when it does, and then gives 15 reads and no repair.
 - **Training.** If every probe gets a true answer, and each of a link's lanes has a strength that works, the link locks. That it does so on a noisy cable is only tested. A failed link's fault agrees with what the projector answered on that link. A lane is only blamed if it never locked there, and each of its strengths was ruled out eight times. So it takes at least eight wrong answers to get a sound lane blamed.
 - **Reasons.** `rejections` lists, once each and best first, the modes that outrank the chosen one with the wishes or without them. Each has the first reason that applies, and that reason agrees with the block, the limits, the wishes and how training went. If it's failed training, it names the link with the least bandwidth that both ends allow and that could have carried the mode.
 - **Memory.** Training is given what was remembered for this projector's id, and a failed handshake changes nothing that's remembered. Remembering one projector may forget another's settings, but never alters them.
-- **`poll`.** It leaves the picture alone exactly when the lanes are locked, this driver's latest handshake succeeded, and the plug count, the wishes and the limits are as the driver recorded them then. In that case it doesn't read, probe or blank. Otherwise it calls `connect` once, and passes on its result or failure.
+- **`poll`.** It leaves the picture alone exactly when the lanes are locked, this driver's latest handshake succeeded, and the connector's id, its plug count, the wishes and the limits are as the driver recorded them then. In that case it doesn't read, probe or blank. Otherwise it calls `connect` once, and passes on its result or failure.
 - **Timings.** A timing has the mode's size, and leaves at least 460 µs between frames. Its pixel clock is the one that gives the mode's refresh, rounded down to a whole kilohertz. Both figures rest on adding up the porches and syncs, which is only tested.
 
 ## What's only tested
@@ -136,5 +142,6 @@ The rules are:
 - That remembered settings shorten the next handshake, that the remembered link goes first in a tie, and which projector is forgotten when the memory is full.
 - Which wishes `missed_wishes` lists and their order, and that the links with the wished-for mode are trained first.
 - The text of every failure, fault and rejection.
+- That a driver that goes among several simulated halls tells them apart.
 - That `poll` mends a lost picture, or one that was started on a false lock.
 - The simulator. The driver has never been run on real hardware.

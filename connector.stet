@@ -7,10 +7,19 @@ import ./capabilities { Block }
 import ./links { Link, max_lanes }
 import ./modes { Depth, Timing }
 
-// Counts the times that something has been plugged in. The hardware must count every one, since
-// this is how the driver notices a swap that happened between two of its calls. A count must
-// never come round again, or a replacement could be given the earlier projector's block.
-pub type Plug = distinct u64
+// Each connector that a driver may be taken to needs its own, such as its serial number. Two that
+// give the same id pass for one, so a projector on one could be sent the other's mode.
+pub type ConnectorId = distinct u64
+
+// One plugging of a projector into a connector.
+pub data Plug {
+  connector: ConnectorId,
+
+  // The times that something has been plugged in there. The hardware must count every one, since
+  // this is how the driver notices a swap that happened between two of its calls. A count must
+  // never come round again, or a replacement could be given the earlier projector's block.
+  count: u64,
+}
 
 pub const max_strength = 15
 pub type Strength = Int where 0 <= it <= max_strength

@@ -46,7 +46,8 @@ data Conditions { plug: Plug, limits: Limits, wishes: Wishes }
 // What a block said, and the plug that it was read from.
 data EarlierBlock { plug: Plug, abilities: Abilities }
 
-// A driver stays with one connector, since it goes by the plug count to tell projectors apart.
+// A driver may be taken to another connector. Its limits, wishes and remembered settings go with
+// it, but its picture and its earlier block only count on the plug that gave them.
 pub type Driver {
   // These may be changed at any time, and count from the next handshake.
   pub limits: Limits = Limits {},
@@ -282,7 +283,7 @@ pub fn Driver.poll(edit self) -> Connection? fails NoPicture uses Connector {
   @connect()
 }
 
-// Returns none once the plug has been pulled, since the projector may have been replaced.
+// Returns none for any other plug, since that may have another projector.
 fn Driver.earlier_abilities(self, plug: Plug) -> Abilities? {
   earlier = try @earlier_block
   if earlier.plug == plug { earlier.abilities } else { none }

@@ -3,7 +3,7 @@
 
 import random
 import ./capabilities { Abilities, mode_entries }
-import ./connector { Connector }
+import ./connector { Connector, ConnectorId, Plug }
 import ./handshake { Driver }
 import ./limits { Limits }
 import ./links { Rate }
@@ -214,7 +214,7 @@ fn check_handshake(
 }
 
 test "through any wishes and limits, the picture and the reasons are the model's" (seed: u64) {
-  var rng = random.new(seed), driver = Driver(), hall = Hall(Cable(0), seed)
+  var rng = random.new(seed), driver = Driver(), hall = Hall(ConnectorId(1), Cable(0), seed)
   for _ in 0..10 {
     abilities = any_abilities(edit rng)
     hall.cable = any_cable(edit rng)
@@ -231,7 +231,9 @@ test "so they are for any values that can be set" (
   wishes: Wishes,
   seed: u64,
 ) {
-  var rng = random.new(seed), driver = Driver(), hall = Hall(any_cable(edit rng), seed)
+  var rng = random.new(seed)
+  var driver = Driver()
+  var hall = Hall(ConnectorId(1), any_cable(edit rng), seed)
   driver.limits = limits
   driver.wishes = wishes
   for projector in [abilities, any_abilities(edit rng)] {
@@ -248,7 +250,7 @@ test "a scrambled block costs nothing, if there's been a picture since the last 
   steps: [(Change, Reads); 16],
 ) {
   var rng = random.new(seed), driver = Driver(), has_had_picture = false
-  var abilities = any_abilities(edit rng), hall = Hall(any_cable(edit rng), seed)
+  var abilities = any_abilities(edit rng), hall = Hall(ConnectorId(1), any_cable(edit rng), seed)
   hall.plug_in(Projector(abilities))
   for (change, reads) in steps {
     match change {
@@ -293,7 +295,7 @@ test "among several halls, a picture and its block only count on the plugging th
   visits: [Visit; 16],
 ) {
   var rng = random.new(seed), driver = Driver()
-  var halls = List.filled_by(3, _ => Hall(Cable(10), seed))
+  var halls = List.filled_by(3, at => Hall(ConnectorId(u64(at)), Cable(10), seed))
   var projectors = List.filled_by(3, _ => any_abilities(edit rng))
   for at in 0..3 { halls[at].plug_in(Projector(projectors[at])) }
 
@@ -330,7 +332,7 @@ test "through any changes, the picture is the best that the hall allows" (
   steps: List<Step>,
 ) {
   var rng = random.new(seed), driver = Driver()
-  var abilities = any_abilities(edit rng), hall = Hall(any_cable(edit rng), seed)
+  var abilities = any_abilities(edit rng), hall = Hall(ConnectorId(1), any_cable(edit rng), seed)
   for step in steps {
     match step {
       :swap_projector => abilities = any_abilities(edit rng)
@@ -372,7 +374,7 @@ test "behind a switcher, a poll connects exactly when the picture can't be trust
   events: List<Event>,
 ) {
   var rng = random.new(seed), driver = Driver(), switcher = Switcher {}
-  var abilities = any_abilities(edit rng), hall = Hall(Cable(10))
+  var abilities = any_abilities(edit rng), hall = Hall(ConnectorId(1), Cable(10))
   var is_plugged = false, is_trusted = false, chosen_under = (Limits {}, Wishes {})
   for event in [Event.replug, :poll] + events + [Event.poll, :poll] {
     was_trusted = is_trusted
@@ -431,7 +433,9 @@ test "any projector that a block can describe gets the best picture" (
   abilities: Abilities,
   seed: u64,
 ) {
-  var rng = random.new(seed), driver = Driver(), hall = Hall(any_cable(edit rng), seed)
+  var rng = random.new(seed)
+  var driver = Driver()
+  var hall = Hall(ConnectorId(1), any_cable(edit rng), seed)
   hall.plug_in(Projector(abilities))
   chosen = with Connector = edit hall {
     some(driver.connect().mode) catch :no_link(_) { none }
@@ -446,7 +450,7 @@ test "of two modes with one timing, the screen has the better, however they're l
   better = Mode { ..lesser, refresh: 65_528 }
   expect lesser.timing() == better.timing()
 
-  var driver = Driver(), hall = Hall(Cable(2))
+  var driver = Driver(), hall = Hall(ConnectorId(1), Cable(2))
   modes = mode_entries(each([lesser, better], [better, lesser]))
   hall.plug_in(Projector(Abilities { ..modern, modes }))
   with Connector = edit hall { expect driver.connect().mode == better }
@@ -454,7 +458,9 @@ test "of two modes with one timing, the screen has the better, however they're l
 }
 
 test "with nothing changed, the second handshake is no longer than the first" (seed: u64) {
-  var rng = random.new(seed), driver = Driver(), hall = Hall(any_cable(edit rng), seed)
+  var rng = random.new(seed)
+  var driver = Driver()
+  var hall = Hall(ConnectorId(1), any_cable(edit rng), seed)
   hall.plug_in(Projector(any_abilities(edit rng)))
   with Connector = edit hall {
     first = driver.connect() catch :no_link(_) { return }
@@ -465,7 +471,9 @@ test "with nothing changed, the second handshake is no longer than the first" (s
 }
 
 test "whatever the noise, a picture is sound and a handshake takes under 3 seconds" (seed: u64) {
-  var rng = random.new(seed), driver = Driver(), hall = Hall(any_cable(edit rng), seed)
+  var rng = random.new(seed)
+  var driver = Driver()
+  var hall = Hall(ConnectorId(1), any_cable(edit rng), seed)
   hall.cable.bit_errors = rng.float() * 0.15
   hall.cable.lost_answers = rng.float()
   hall.cable.dropouts = rng.float() * 0.5
@@ -480,7 +488,7 @@ test "whatever the noise, a picture is sound and a handshake takes under 3 secon
 
 // Nothing provides the Connector here, so its answers are generated.
 test "a projector that answers nonsense can't keep the driver busy" (_seed: u8) {
-  for _ in 0..3 { Connector.plug.answer_next(connector.Plug(1)) }
+  for _ in 0..3 { Connector.plug.answer_next(Plug { connector: 1, count: 1 }) }
   Connector.read_block.answer_next(capabilities.encode(modern))
   var driver = Driver()
   _ = driver.connect() catch _ {}

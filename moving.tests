@@ -1,7 +1,7 @@
 // A driver that's taken from one hall to another.
 
 import ./capabilities { Abilities, mode_entries }
-import ./connector { Connector }
+import ./connector { Connector, ConnectorId }
 import ./handshake { Driver }
 import ./samples { aging, hall_with, lecture, ultra_hd, xga }
 import ./simulator { Cable, Hall, Projector }
@@ -15,7 +15,7 @@ fn from_first_hall() -> Driver {
 
 // It has the same plug count and seed as the first.
 fn second_hall(abilities: Abilities) -> Hall {
-  var hall = Hall(Cable(10))
+  var hall = Hall(ConnectorId(2), Cable(10))
   hall.plug_in(Projector(abilities))
   hall
 }

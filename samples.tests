@@ -1,7 +1,7 @@
 // Projectors, modes and hardware that several files' tests share.
 
 import ./capabilities { Abilities, mode_entries }
-import ./connector { Connector }
+import ./connector { Connector, ConnectorId }
 import ./modes { Depth, Mode, Timing }
 import ./simulator { Cable, Hall, Projector }
 
@@ -42,8 +42,9 @@ pub const aging = Abilities {
   modes: mode_entries([xga, wxga]),
 }
 
+// This is always hall 1, so a driver takes any two of these for the same one.
 pub fn hall_with(abilities: Abilities, cable: Cable, seed: u64 = 0) -> Hall {
-  var hall = Hall(cable, seed)
+  var hall = Hall(ConnectorId(1), cable, seed)
   hall.plug_in(Projector(abilities))
   hall
 }

@@ -4,7 +4,7 @@ pub module
 
 import random
 import ./capabilities { Abilities, Block }
-import ./connector { Connector, Plug, Signal, Signals, Strengths }
+import ./connector { Connector, ConnectorId, Plug, Signal, Signals, Strengths }
 import ./links { Link, Rate, max_lanes }
 import ./modes { Depth, Mode, Timing }
 import ./training { Lane }
@@ -65,6 +65,7 @@ data Video { timing: Timing, depth: Depth }
 data Swap { calls_left: Size, projector: Projector? }
 
 pub type Hall {
+  id: ConnectorId,
   pub cable: Cable,
 
   // The time that the driver's reads and probes have taken.
@@ -77,8 +78,11 @@ pub type Hall {
   noise: random.Rng,
 }
 
-// Returns a hall with nothing plugged in. The same seed gives the same noise.
-pub fn Hall.new(cable: Cable, seed: u64 = 0) -> Hall { Hall { cable, noise: random.new(seed) } }
+// Returns a hall with nothing plugged in. Give each hall its own id, since a driver takes two with
+// the same id for one. The same seed gives the same noise.
+pub fn Hall.new(id: ConnectorId, cable: Cable, seed: u64 = 0) -> Hall {
+  Hall { id, cable, noise: random.new(seed) }
+}
 
 // Pulls the plug, and then plugs in this projector if there is one.
 pub fn Hall.plug_in(edit self, projector: Projector?) {
@@ -130,7 +134,7 @@ fn Hall.begin_call(edit self) {
 pub Hall is Connector {
   fn plug(edit self) -> Plug? {
     @begin_call()
-    if @projector is none { none } else { Plug(@plugs) }
+    if @projector is none { none } else { Plug { connector: @id, count: @plugs } }
   }
 
   fn read_block(edit self) -> Block? {

@@ -37,7 +37,7 @@ test "a swap changes the plug and loses the link" with Connector = hall_with(mod
   expect Connector.screen() == :dark and Connector.plug() != first
 }
 
-test "an empty socket answers nothing" with Connector = Hall(Cable(1)) {
+test "an empty socket answers nothing" with Connector = Hall(ConnectorId(1), Cable(1)) {
   expect Connector.plug() is none and Connector.read_block() is none
   expect Connector.probe(:low_x1, [0; 4]) is none
 }

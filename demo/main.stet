@@ -2,7 +2,7 @@
 
 import handshake { Driver }
 import handshake/capabilities { Abilities, mode_entries }
-import handshake/connector { Connector }
+import handshake/connector { Connector, ConnectorId }
 import handshake/limits { Limits }
 import handshake/modes { Mode }
 import handshake/report { Report }
@@ -34,7 +34,7 @@ const aging = Abilities {
 }
 
 fn main() {
-  var driver = Driver(), hall = Hall(Cable(3))
+  var driver = Driver(), hall = Hall(ConnectorId(1), Cable(3))
   hall.plug_in(Projector(modern))
   connect("A seminar room, with 3 m of new cable", edit driver, edit hall)
 
