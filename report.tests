@@ -2,8 +2,8 @@ import ./capabilities { mode_entries }
 import ./connector { Connector }
 import ./handshake { Driver }
 import ./samples {
-  deep_ultra_hd, film_ultra_hd, versatile, video_full_hd, wuxga, full_hd, hall_with, modern,
-  slow_ultra_hd, ultra_hd, vga, xga,
+  deep_ultra_hd, film_ultra_hd, versatile, video_full_hd, wuxga, full_hd, hall_with, lecture,
+  modern, slow_ultra_hd, ultra_hd, vga, xga,
 }
 import ./simulator { Cable }
 import ./wishes { Resolution, Shape }
@@ -91,6 +91,25 @@ test "failed training names the least link that both ends allow" {
   expect report_of(modern, Cable(30)).why_not(ultra_hd) == :training(:ultra_x2, :too_weak(0))
   expect report_of(modern, Cable(30), Limits { max_rate: :high }).why_not(ultra_hd)
     == :training(:high_x4, :too_weak(0))
+}
+
+test "a rejection names the dead lane that cost the mode" {
+  too_long = Rejection { mode: ultra_hd, reason: :training(:high_x4, :too_weak(0)) }
+  sound = report_of(lecture, Cable(30))
+  expect sound.chosen == slow_ultra_hd and sound.rejections() == [too_long]
+
+  broken = report_of(lecture, Cable(30, [0, 0, 30, 0]))
+  expect broken.chosen == full_hd
+  expect broken.trials[Int(Link.medium_x2)] is some(trial) and trial.fault is none
+  expect broken.rejections()
+    == [too_long, Rejection { mode: slow_ultra_hd, reason: :training(:medium_x4, :too_weak(2)) }]
+}
+
+test "so it does with no picture, on a link that the computer allows" {
+  (limits, link) = each((Limits {}, Link.low_x4), (Limits { max_lanes: 2 }, Link.medium_x2))
+  report = report_of(lecture, Cable(30, [0, 30, 0, 0]), limits)
+  expect report.chosen is none
+  expect report.why_not(full_hd) == :training(link, :too_weak(1))
 }
 
 test "a rejection for the computer gives its limit" {
