@@ -21,8 +21,8 @@ fn pixel_clock_hz(mode: Mode) -> Int {
   (mode.width + 80) * (mode.height + blank) * mode.refresh / 100_000 * 1000
 }
 
-// The rates and widths at which both ends could send a mode, from the least bandwidth to the most.
-// Of two that tie, the narrower is first.
+// The rates and widths at which both ends could send a mode, from the slowest rate to the fastest.
+// Of two at one rate, the narrower is first.
 fn carriers(abilities: Abilities, limits: Limits, mode: Mode) -> List<(Int, Int)> {
   var links = List<(Int, Int)>()
   for rate in 0..=min(Int(abilities.rate), Int(limits.max_rate else Rate.ultra)) {
@@ -34,7 +34,6 @@ fn carriers(abilities: Abilities, limits: Limits, mode: Mode) -> List<(Int, Int)
     }
   }
 
-  links.sort_by(((rate, lanes)) => (lanes * lane_rates[rate], lanes))
   links
 }
 

@@ -163,11 +163,13 @@ pub fn Report.why_not(self, mode: Mode) -> Reason? {
     is_possible(@abilities, @limits, link, mode) and @trials[Int(link)]?.fault == fault
   }
 
-  // The link that's named is the least that could have carried the mode.
+  // Of the links that could have carried the mode, the one that's named has the slowest rate, and
+  // then the fewest lanes.
   claim if result is some(:training(named, _)) {
     every link: Link {
       if is_possible(@abilities, @limits, link, mode) {
-        named.kilobits_per_second() <= link.kilobits_per_second()
+        named.rate.megabits < link.rate.megabits
+          or (named.rate == link.rate and named.lanes <= link.lanes)
       }
     }
   }

@@ -112,6 +112,21 @@ test "so it does with no picture, on a link that the computer allows" {
   expect report.why_not(full_hd) == :training(link, :too_weak(1))
 }
 
+test "on any length of cable, every mode that one dead lane costs is put down to that lane" {
+  abilities = each(lecture, modern, versatile)
+  limits = Limits { max_lanes: each(1, 2, 4) }
+  dead = each(0..4)
+  var wear = [u8(0); 4]
+  wear[dead] = 30
+  for meters in u8(0)..=100 {
+    sound = report_of(abilities, Cable(meters), limits)
+    for rejection in report_of(abilities, Cable(meters, wear), limits).rejections() {
+      if sound.why_not(rejection.mode) is not none { continue }
+      expect rejection.reason is :training(_, fault) and fault == :too_weak(dead)
+    }
+  }
+}
+
 test "a rejection for the computer gives its limit" {
   expect "{Rejection { mode: full_hd, reason: :computer_pixel_clock(100_000) }}"
     == "1920x1080 at 60 Hz, 8-bit: its pixel clock of 133,320 kHz is beyond the computer's limit of 100,000 kHz"
