@@ -30,7 +30,7 @@ fn main() {
 ```
 ```
 Showing 1920x1080 at 60 Hz, 8-bit, on 4 lanes at 2700 Mb/s
-Not 3840x2160 at 60 Hz, 8-bit: it needs 12,542,736 kb/s, but on 2 lanes at 8100 Mb/s, lane 0 is too weak at full strength
+Not 3840x2160 at 60 Hz, 8-bit: it needs 12,542,736 kb/s, but on 4 lanes at 5400 Mb/s, lane 0 is too weak at full strength
 ```
 
 demo/main.stet goes through a lecturer's day, with failures, a swap, wishes, limits and a trodden cable. Build it with `stet build demo/main.stet -o tmp/demo`, and run `tmp/demo`.
@@ -73,7 +73,7 @@ Wishes count in that order, and rule nothing out. A mode that meets one beats a 
 
 Each stays until it's changed, whichever projector is plugged in, and counts from the next `poll` or `connect`. To clear one, set it to `none`, and to clear them all, assign `Wishes {}` or `Limits {}`. The types are in hall/handshake/wishes and hall/handshake/limits, apart from `Rate` and `LaneCount`, which are in hall/handshake/links. They can't hold an impossible value, so check a number from outside with `LaneCount.of(n)`, `Kilohertz.of(n)` or `Positive.of(n)`, which return none for one.
 
-A rejection's reason is the first that applies: the projector's pixel clock or fastest link, the computer's pixel clock or links, the wish on which the mode lost if it only outranks the chosen one without the wishes, and failed training. If the limits alone leave no mode, the handshake fails with `:no_link` and no probe, and its text blames the computer.
+A rejection's reason is the first that applies: the projector's pixel clock or fastest link, the computer's pixel clock or links, the wish on which the mode lost if it only outranks the chosen one without the wishes, and failed training. That last says what failed at the slowest rate that could have carried the mode, on the fewest lanes that would do. If the limits alone leave no mode, the handshake fails with `:no_link` and no probe, and its text blames the computer.
 
 ## When the block can't be reread
 If 15 reads leave the block damaged beyond repair, `connect` and `poll` go on with the *earlier block*, which is that of this driver's last handshake that gave a picture. Handshakes that have failed since don't make it forget that block. The rest is as usual, under the wishes and limits that are set now, and may end in `:no_link`. Either way, the report has `rests_on_earlier_block` set, 15 `reads`, and `is_repaired` false.
@@ -127,7 +127,7 @@ The rules are:
 - **The block.** It's only believed if it passes its checksum, and it's either one copy or the copies' bit-by-bit majority. Reading only fails after 15 reads, if no copy is intact and nor is the majority of them all. The abilities are what the block's bytes say, and `decode` only refuses a block for a flaw that it has. That `connect` never turns down a sound block is only tested.
 - **The earlier block.** It's that of the last handshake that gave a picture, and no failure changes it. It's used exactly when the projector answered a read, 15 reads gave no intact block, and that picture was on this connector, whose plug hasn't been pulled since. The handshake then gives a picture, unless it finds no link or the plug is pulled. A report says that it rests on the earlier block exactly when it does, and then gives 15 reads and no repair.
 - **Training.** If every probe gets a true answer, and each of a link's lanes has a strength that works, the link locks. That it does so on a noisy cable is only tested. A failed link's fault agrees with what the projector answered on that link. A lane is only blamed if it never locked there, and each of its strengths was ruled out eight times. So it takes at least eight wrong answers to get a sound lane blamed.
-- **Reasons.** `rejections` lists, once each and best first, the modes that outrank the chosen one with the wishes or without them. Each has the first reason that applies, and that reason agrees with the block, the limits, the wishes and how training went. If it's failed training, it names the link with the least bandwidth that both ends allow and that could have carried the mode.
+- **Reasons.** `rejections` lists, once each and best first, the modes that outrank the chosen one with the wishes or without them. Each has the first reason that applies, and that reason agrees with the block, the limits, the wishes and how training went. If it's failed training, it names the link with the slowest rate, and then the fewest lanes, of those that both ends allow and that could have carried the mode. It gives that link's fault.
 - **Memory.** Training is given what was remembered for this projector's id, and a failed handshake changes nothing that's remembered. Remembering one projector may forget another's settings, but never alters them.
 - **`poll`.** It leaves the picture alone exactly when the lanes are locked, this driver's latest handshake succeeded, and the connector's id, its plug count, the wishes and the limits are as the driver recorded them then. In that case it doesn't read, probe or blank. Otherwise it calls `connect` once, and passes on its result or failure.
 - **Timings.** A timing has the mode's size, and leaves at least 460 µs between frames. Its pixel clock is the one that gives the mode's refresh, rounded down to a whole kilohertz. Both figures rest on adding up the porches and syncs, which is only tested.
@@ -141,6 +141,7 @@ The rules are:
 - That a handshake on the earlier block gives the same mode and reasons as the plain model, and that 2,000 reconnections with 15 bits in 100 flipped all give the best picture.
 - That remembered settings shorten the next handshake, that the remembered link goes first in a tie, and which projector is forgotten when the memory is full.
 - Which wishes `missed_wishes` lists and their order, and that the links with the wished-for mode are trained first.
+- That a mode that's lost to one dead lane is put down to that lane, on every length to 100 m.
 - The text of every failure, fault and rejection.
 - That a driver that goes among several simulated halls tells them apart.
 - That `poll` mends a lost picture, or one that was started on a false lock.

@@ -60,6 +60,12 @@ Link is Shown {
 // takes ten bits on the wire.
 pub fn Link.kilobits_per_second(self) -> Int { @lanes * @rate.megabits * 800 }
 
+// Whether it asks less of the cable. The rate counts first, since a long cable's sound lanes fail
+// at a fast one.
+internal fn Link.is_easier_than(self, other: Link) -> Bool {
+  (@rate.megabits, @lanes) < (other.rate.megabits, other.lanes)
+}
+
 pub fn Link.carries(self, mode: Mode) -> Bool {
   // Counted in bits on the wire, with no division and so no rounding.
   spec pixels_per_second = mode.timing().pixel_clock_khz * 1000

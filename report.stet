@@ -92,8 +92,9 @@ pub fn Report.probes(self) -> Int { @trials.sum(trial => trial?.probes else 0) }
 
 // The first of these that applies is given. The first three are the projector's, and the computer's
 // have its limits. The case `wish` is for a mode that only outranks the chosen one without the
-// wishes, and has the one on which it lost. The case `training` has the least link that both ends
-// allow and that could have carried the mode, and how that failed.
+// wishes, and has the one on which it lost. The case `training` has a link and how it failed. Of
+// those that both ends allow and that could have carried the mode, it has the slowest rate, and
+// then the fewest lanes.
 pub type Reason =
   | not_listed
   | pixel_clock
@@ -196,7 +197,9 @@ pub fn Report.why_not(self, mode: Mode) -> Reason? {
   for link in Link.all {
     if not @could_carry(link, mode) { continue }
     trial = try @trials[Int(link)]
-    reason = :training(link, try trial.fault)
+    fault = try trial.fault
+    if reason is some(:training(named, _)) and named.is_easier_than(link) { continue }
+    reason = :training(link, fault)
   }
 
   reason

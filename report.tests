@@ -32,7 +32,7 @@ test "the best mode leaves nothing to explain" {
 test "a failed link is named with its lane, best mode first" {
   expect report_of(modern, Cable(12, [0, 2, 0, 8])).rejections() == [
     Rejection { mode: deep_ultra_hd, reason: :training(:high_x4, :too_weak(3)) },
-    Rejection { mode: ultra_hd, reason: :training(:ultra_x2, :too_weak(1)) },
+    Rejection { mode: ultra_hd, reason: :training(:high_x4, :too_weak(3)) },
   ]
 }
 
@@ -47,7 +47,7 @@ test "the projector's own limits aren't blamed on the cable" {
 test "with no picture, each mode is explained once" {
   repeats = Abilities { ..modern, modes: mode_entries([vga, full_hd, vga]) }
   expect report_of(repeats, Cable(255)).rejections() == [
-    Rejection { mode: full_hd, reason: :training(:high_x1, :too_weak(0)) },
+    Rejection { mode: full_hd, reason: :training(:low_x4, :too_weak(0)) },
     Rejection { mode: vga, reason: :training(:low_x1, :too_weak(0)) },
   ]
 }
@@ -87,8 +87,10 @@ test "the computer's links are blamed if the two ends have no fast link in commo
   expect report.why_not(slow_ultra_hd) == :computer_links(none, 2)
 }
 
-test "failed training names the least link that both ends allow" {
-  expect report_of(modern, Cable(30)).why_not(ultra_hd) == :training(:ultra_x2, :too_weak(0))
+test "failed training names the slowest link that both ends allow" {
+  expect report_of(modern, Cable(30)).why_not(ultra_hd) == :training(:high_x4, :too_weak(0))
+  expect report_of(modern, Cable(30), Limits { max_lanes: 2 }).why_not(ultra_hd)
+    == :training(:ultra_x2, :too_weak(0))
   expect report_of(modern, Cable(30), Limits { max_rate: :high }).why_not(ultra_hd)
     == :training(:high_x4, :too_weak(0))
 }
@@ -146,7 +148,7 @@ test "a mode that's wished for is lost to training, and the others to the wish t
   wide = Shape { width: 16, height: 9 }
   report = report_of(versatile, Cable(70), wishes: Wishes { least_refresh_hz: 60, shape: wide })
   expect report.rejections() == [
-    Rejection { mode: ultra_hd, reason: :training(:ultra_x2, :too_weak(0)) },
+    Rejection { mode: ultra_hd, reason: :training(:high_x4, :too_weak(0)) },
     Rejection { mode: wuxga, reason: :wish(:shape(wide)) },
     Rejection { mode: slow_ultra_hd, reason: :wish(:least_refresh_hz(60)) },
     Rejection { mode: film_ultra_hd, reason: :wish(:least_refresh_hz(60)) },

@@ -10,13 +10,13 @@ test "the lecturer's day" {
     The great hall, with 25 m of noisy cable and a broken lane
       Showing 1920x1080 at 60 Hz, 8-bit, on 2 lanes at 2700 Mb/s
       Took 442ms: 3 reads (repaired by voting) and 86 probes
-      Not 3840x2160 at 60 Hz, 8-bit: it needs 12,542,736 kb/s, but on 2 lanes at 8100 Mb/s, lane 0 is too weak at full strength
-      Not 3840x2160 at 30 Hz, 8-bit: it needs 6,183,864 kb/s, but on 1 lane at 8100 Mb/s, lane 0 is too weak at full strength
+      Not 3840x2160 at 60 Hz, 8-bit: it needs 12,542,736 kb/s, but on 4 lanes at 5400 Mb/s, lane 1 is too weak at full strength
+      Not 3840x2160 at 30 Hz, 8-bit: it needs 6,183,864 kb/s, but on 4 lanes at 2700 Mb/s, lane 2 is too weak at full strength
     The great hall again, after lunch
       Showing 1920x1080 at 60 Hz, 8-bit, on 2 lanes at 2700 Mb/s
       Took 257ms: 3 reads (repaired by voting) and 49 probes
-      Not 3840x2160 at 60 Hz, 8-bit: it needs 12,542,736 kb/s, but on 2 lanes at 8100 Mb/s, lane 0 is too weak at full strength
-      Not 3840x2160 at 30 Hz, 8-bit: it needs 6,183,864 kb/s, but on 1 lane at 8100 Mb/s, lane 0 is too weak at full strength
+      Not 3840x2160 at 60 Hz, 8-bit: it needs 12,542,736 kb/s, but on 4 lanes at 5400 Mb/s, lane 1 is too weak at full strength
+      Not 3840x2160 at 30 Hz, 8-bit: it needs 6,183,864 kb/s, but on 4 lanes at 2700 Mb/s, lane 2 is too weak at full strength
     A technician swaps the projector during the handshake
       No picture: the plug was pulled during the handshake
     The spare projector
@@ -26,7 +26,7 @@ test "the lecturer's day" {
     Someone rolls a lectern over the cable
       No picture: no mode suits both the projector and the cable
       Not 1600x1200 at 60 Hz, 8-bit: its pixel clock of 124,488 kHz is beyond the projector
-      Not 1280x800 at 60 Hz, 8-bit: it needs 1,611,744 kb/s, but on 1 lane at 2700 Mb/s, lane 0 is too weak at full strength
+      Not 1280x800 at 60 Hz, 8-bit: it needs 1,611,744 kb/s, but on 2 lanes at 1620 Mb/s, lane 0 is too weak at full strength
     An evening class, through a two-lane dock
       Showing 3840x2160 at 30 Hz, 8-bit, on 2 lanes at 5400 Mb/s
       Took 9ms: 1 read and 1 probe
