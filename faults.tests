@@ -1,10 +1,13 @@
 // Whether what a report says of a lane is true, when some of the projector's answers aren't.
 
-import ./connector { Connector }
+import arrays
+import ./connector { Connector, Strength }
+import ./fallback { train_best_link }
 import ./handshake { Driver }
 import ./links { Link }
+import ./memory { Hints }
 import ./report { Report }
-import ./samples { hall_with, lecture, slow_ultra_hd, ultra_hd }
+import ./samples { hall_with, lecture, modern, slow_ultra_hd, ultra_hd }
 import ./simulator { Cable, Window }
 import ./training { Fault }
 
@@ -61,4 +64,45 @@ test "with one dropout in ten, at most 5 reports in 5,000 give any other fault" 
   }
 
   expect wrong <= 5
+}
+
+fn is_false(fault: Fault, windows: [Window; 4]) -> Bool {
+  match fault {
+    :too_weak(lane) => windows[lane] != turning_at(16)
+    :too_strong(lane) => windows[lane] != turning_at(0)
+    :no_window(lane) => {
+      weakest = windows[lane].weakest
+      not 1 <= weakest <= 15 or windows[lane] != turning_at(weakest)
+    }
+    :unsettled | :silent => false
+  }
+}
+
+// A sound one locks at a single strength, which is the easiest to miss.
+type DrawnLane = sound(Strength) | turning(Strength) | dead
+
+test "at most 1 handshake in 1,000 names a false fault, for any lanes and any memory" (
+  lanes: [DrawnLane; 4],
+  hints: Hints,
+  seed: u64,
+) {
+  set_time_limit(120s)
+  windows = arrays.map(lanes, lane => match lane {
+    :sound(strength) => Window { weakest: strength, strongest: strength }
+    :turning(strength) => turning_at(strength)
+    :dead => turning_at(16)
+  })
+
+  // This projector has a mode for every link, so all 12 may be tried.
+  var misleading = 0
+  with Connector = hall_with(modern, Cable { windows: [windows; 4], dropouts: 0.1 }, seed) {
+    for _ in 0..3000 {
+      trials = train_best_link(modern, hints).trials
+      if trials.any(trial => trial?.fault is some(fault) and is_false(fault, windows)) {
+        misleading += 1
+      }
+    }
+  }
+
+  expect misleading <= 3
 }

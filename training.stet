@@ -131,6 +131,26 @@ spec fn really_happened(fault: Fault) -> Bool {
   }
 }
 
+// What a lane is really like at each strength. Only claims use it.
+type Truth = [Signal; 16]
+
+spec fn wrong_answers(lane: Lane, truth: Truth) -> Int {
+  Connector.probe.calls.count(
+    call => call.result is some(some(signals)) and signals[lane] != truth[call.args.strengths[lane]]
+  )
+}
+
+spec fn is_true_of(fault: Fault, truth: Truth) -> Bool {
+  match fault {
+    :too_weak(_) => truth[15] == :too_weak
+    :too_strong(_) => truth[0] == :too_strong
+    :no_window(_) => any weak in 0..15 {
+      truth[weak] == :too_weak and truth[weak + 1] == :too_strong
+    }
+    :unsettled | :silent => false
+  }
+}
+
 // A lane that locks at these strengths, and whose answers are all true. Only claims use it.
 data QuietLane { weakest: Strength, strongest: Strength } where weakest <= strongest
 
@@ -184,6 +204,15 @@ internal fn train(link: Link, hint: Strengths?) -> Trial uses Connector {
   // answers can't be the cause, wherever the search began.
   claim if result.fault is some(:too_weak(lane) | :too_strong(lane) | :no_window(lane)) {
     lane < link.lanes and every strength: Strength { times_ruled_out(lane, strength) >= 8 }
+  }
+
+  // Whatever a lane is really like, one wrong answer never gets it a fault that it doesn't have.
+  // Nor do two or three.
+  claim if result.fault is some(fault)
+      and fault is :too_weak(lane) | :too_strong(lane) | :no_window(lane) {
+    every truth: Truth {
+      if wrong_answers(lane, truth) <= 3 { is_true_of(fault, truth) }
+    }
   }
 
   // A lane that has been seen to work is never blamed, however many other answers were wrong.

@@ -145,6 +145,29 @@ test "one lane's wrong answer never costs the link, for any window and any remem
   }
 }
 
+test "after one wrong answer, a bad lane still gets its own fault, from any remembered strength" {
+  bad = each(0, 3)
+  wrong = each(0, 3)
+  signal = each(Signal.too_weak, Signal.too_strong)
+  for weakest in 0..=16 {
+    var windows = [only(9); max_lanes]
+    windows[bad] = Window { weakest, strongest: weakest - 1 }
+    fault: Fault = match weakest {
+      0 => :too_strong(bad)
+      16 => :too_weak(bad)
+      else => :no_window(bad)
+    }
+
+    for start in -1..=max_strength {
+      for answers_before in 0..20 {
+        with Connector = LaneGlitch { windows, lane: wrong, answers_before, signal } {
+          expect train(:high_x4, if start < 0 { none } else { [start; max_lanes] }).fault == fault
+        }
+      }
+    }
+  }
+}
+
 test "a lane that locks once and never again uses up the probes, and isn't blamed" {
   Connector.cable = cable_of([only(16), only(5), only(5), only(5)])
   Connector.probe.answer_next([Signal.locked, :too_strong, :too_strong, :too_strong])
