@@ -10,7 +10,7 @@ None.
 4. A capability block that fails its checksum is never believed.
 5. A picture is only sent over a link whose lanes have all locked, and a failed handshake leaves none running.
 6. Remembered settings save me time, and never stop a better picture from being tried. On a quiet cable, I get the same mode whatever is remembered.
-7. When I don't get a better mode, I'm told the true reason. Noise that's heavier than rule 8's may get a sound lane blamed.
+7. When I don't get a better mode, I'm told the true reason. One wrong answer, of any kind, never gets me told of a fault that a lane doesn't have. With one dropout in ten, at most 1 handshake in 1,000 names a false fault or a sound lane anywhere in its report, whatever is remembered.
 8. With one dropout in ten, at most 1% of handshakes miss the best mode, on cables of 3, 10, 20, 30 and 50 m, whatever is remembered.
 9. No handshake probes a link or starts a mode that's beyond my computer's limits, even if the link is remembered. Exactly at a limit is allowed.
 10. Wishes never cost me a picture: on a quiet cable, if I'd get one without them, I get one with them.
@@ -38,6 +38,7 @@ None.
 ## Other rules that a user would notice
 - Of the links that give the same picture, the remembered one is tried first, then the one with more bandwidth, and then the slower rate.
 - A lane that has locked once is searched until the link's probes run out. If the link still fails, the reason names no lane.
+- Nor does it name one if the probes run out before a lane's searches agree on its fault.
 - Of a link's bad lanes, the reason names the first whose search has failed twice.
 - A link that could carry none of the modes that both ends allow isn't tried.
 - A listed mode that's beyond the projector's own pixel clock isn't used.

@@ -91,24 +91,24 @@ The driver knows a connector by the `ConnectorId` that `Connector.plug` gives wi
 ## How it works
 1. **Reading.** The block is read up to 15 times, until one copy, or the copies' bit-by-bit majority, passes its CRC-32. Failing that, the earlier block is used, if there is one for this plug.
 2. **Ranking.** The wishes come first. After those, more pixels win, then a faster refresh, then deeper color, then the wider picture.
-3. **Training.** There are 12 links: 1, 2 or 4 lanes at 1620, 2700, 5400 or 8100 Mb/s, of which 80% carries the picture. Of those that both ends allow, the ones that would give the best mode go first. Each gets up to 48 probes, in which every lane searches for its own strength. A lane is given up after eight searches in which it never locked.
+3. **Training.** There are 12 links: 1, 2 or 4 lanes at 1620, 2700, 5400 or 8100 Mb/s, of which 80% carries the picture. Of those that both ends allow, the ones that would give the best mode go first. Each gets up to 48 probes, in which every lane searches for its own strength. A lane is given up after at least eight searches in which it never locked, once four of them agree on where it turns from too weak to too strong. A dropout can only raise that point, so it takes four more for each search that found a lower one.
 4. **Remembering.** After a success, the next handshake with that projector starts each search where it ended. That takes one probe on a good cable, and 8 more for each better link that's still too weak or too strong, 16 if a lane has no window, or 48 if it gets no answers.
 
 In the simulator a read takes 4 ms and a probe 5 ms, so no handshake takes over 2.94 s. The driver's own work in the longest one was timed at about 13 µs. A quiet 30 m cable takes 194 ms, and 129 ms once it's remembered.
 
 ## How much noise it stands
-A dropout is a lane's being reported as too weak, whatever it's really like. With one in ten, at most 1% of handshakes miss the best mode, whatever is remembered. **Heavier noise can cost a mode or blame a sound lane,** and `poll` keeps the lesser picture.
+A dropout is a lane's being reported as too weak, whatever it's really like. With one in ten, at most 1% of handshakes miss the best mode, and at most 1 in 1,000 names a false fault or a sound lane anywhere in its report, whatever is remembered. If a link's probes run out before its fault is clear, the report says that the lanes didn't all lock, and names none. **Heavier noise can cost a mode or blame a sound lane more often.** `poll` keeps the lesser picture, so connect again once the cable is mended or quiet.
 
 These are the handshakes that missed the best mode, out of 5,000 (seeds 0 to 4,999), for a fresh driver and for one that remembers 70 m. The projector has 4 lanes at 8100 Mb/s, and lists 3840x2160 at 60 and 30 Hz and 1920x1080 at 60 Hz.
 
 | Dropouts | 3 m | 10 m | 20 m | 30 m | 50 m |
 |-|-|-|-|-|-|
 | 1 in 10 | 0 / 0 | 0 / 0 | 0 / 0 | 0 / 0 | 0 / 0 |
-| 2 in 10 | 0 / 1 | 0 / 0 | 86 / 33 | 125 / 122 | 0 / 0 |
-| 3 in 10 | 130 / 396 | 60 / 168 | 1,220 / 916 | 1,662 / 1,761 | 0 / 0 |
-| 5 in 10 | 3,898 / 4,413 | 3,284 / 3,978 | 4,467 / 4,560 | 4,585 / 4,850 | 311 / 318 |
+| 2 in 10 | 0 / 1 | 0 / 0 | 86 / 32 | 125 / 115 | 0 / 0 |
+| 3 in 10 | 54 / 230 | 35 / 98 | 1,204 / 872 | 1,645 / 1,706 | 0 / 0 |
+| 5 in 10 | 3,557 / 4,106 | 2,775 / 3,518 | 4,434 / 4,451 | 4,562 / 4,772 | 311 / 318 |
 
-In those runs no trial blamed a sound lane at one dropout in ten. At two in ten one did in up to 76 handshakes, and at three in ten in up to 1,503, both on 3 m with 70 m remembered. With no dropouts and seven answers in ten lost, 26 to 28 handshakes missed the best mode.
+In those runs no trial blamed a sound lane at one dropout in ten. At two in ten one did in up to 8 handshakes, and at three in ten in up to 138. With no dropouts and seven answers in ten lost, 26 to 28 handshakes missed the best mode.
 
 ## What's proved
 These hold whatever the projector answers and whatever has been remembered, as long as the Connector's operations return. They have three gaps in common:
@@ -126,7 +126,7 @@ The rules are:
 - **Swaps.** A replacement never inherits the old projector's modes. The mode comes from a block that was read in this handshake, or from the earlier block if that came from this connector and the plug hasn't been pulled since. The driver looks at the connector's id and plug count before its first read and after it has started the picture, as well as in between, and fails with `:replugged` exactly when it sees a change. A picture that's already running can reach a replacement until that handshake ends, or until the next `poll`. Only the hardware can stop it sooner, as connector.stet says.
 - **The block.** It's only believed if it passes its checksum, and it's either one copy or the copies' bit-by-bit majority. Reading only fails after 15 reads, if no copy is intact and nor is the majority of them all. The abilities are what the block's bytes say, and `decode` only refuses a block for a flaw that it has. That `connect` never turns down a sound block is only tested.
 - **The earlier block.** It's that of the last handshake that gave a picture, and no failure changes it. It's used exactly when the projector answered a read, 15 reads gave no intact block, and that picture was on this connector, whose plug hasn't been pulled since. The handshake then gives a picture, unless it finds no link or the plug is pulled. A report says that it rests on the earlier block exactly when it does, and then gives 15 reads and no repair.
-- **Training.** If every probe gets a true answer, and each of a link's lanes has a strength that works, the link locks. That it does so on a noisy cable is only tested. A failed link's fault agrees with what the projector answered on that link. A lane is only blamed if it never locked there, and each of its strengths was ruled out eight times. So it takes at least eight wrong answers to get a sound lane blamed.
+- **Training.** If every probe gets a true answer, and each of a link's lanes has a strength that works, the link locks. That it does so on a noisy cable is only tested. A failed link's fault agrees with what the projector answered on that link. A lane is only blamed if it never locked there, and each of its strengths was ruled out eight times. So it takes at least eight wrong answers to get a sound lane blamed. A lane's fault is true of it unless at least four answers about it on that link were wrong, of whatever kind.
 - **Reasons.** `rejections` lists, once each and best first, the modes that outrank the chosen one with the wishes or without them. Each has the first reason that applies, and that reason agrees with the block, the limits, the wishes and how training went. If it's failed training, it names the link with the slowest rate, and then the fewest lanes, of those that both ends allow and that could have carried the mode. It gives that link's fault.
 - **Memory.** Training is given what was remembered for this projector's id, and a failed handshake changes nothing that's remembered. Remembering one projector may forget another's settings, but never alters them.
 - **`poll`.** It leaves the picture alone exactly when the lanes are locked, this driver's latest handshake succeeded, and the connector's id, its plug count, the wishes and the limits are as the driver recorded them then. In that case it doesn't read, probe or blank. Otherwise it calls `connect` once, and passes on its result or failure.
@@ -136,6 +136,8 @@ The rules are:
 - The definitions that those proofs use: what a projector supports, the links' rates and the CRC-32 itself. They're compared with known values, and whole handshakes with a plain model. So are a timing's porches and syncs, their totals, and the blocks that `encode` writes.
 - That training still locks after one wrong answer. It's tried with each lane wrong alone, for every range of working strengths and every remembered strength.
 - The 1% at one dropout in ten. It's tried with 5,000 seeds on 20 and 30 m, and on all five lengths with generated settings in the memory, and under each limit on the links, with and without a wish for 60 Hz.
+- The 1 in 1,000. It's tried with 5,000 seeds on three kinds of bad lane, and on generated lanes with generated settings in the memory.
+- That a bad lane is still named after one wrong answer, unless that was a false lock.
 - That the most reads and probes come to under 3 seconds in the simulator.
 - That 15 reads are enough for a noisy cable. It's tried with one bit in twenty flipped.
 - That a handshake on the earlier block gives the same mode and reasons as the plain model, and that 2,000 reconnections with 15 bits in 100 flipped all give the best picture.

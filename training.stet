@@ -8,9 +8,12 @@ must only panic explicitly
 import ./connector { Connector, Signal, Strength, Strengths, max_strength }
 import ./links { Link, max_lanes }
 
-// A lane that never locks is blamed when this many searches have failed. One wrong answer can spoil
-// a search, and at either end of the range that one answer is the whole search.
-const max_searches = 8
+// A lane that never locks isn't blamed until this many searches have failed. One wrong answer can
+// spoil a search, and at either end of the range that one answer is the whole search.
+const min_searches = 8
+
+// This many of them must have ended in the same place, which then says what the fault is.
+const min_agreeing = 4
 
 // On a quiet cable those take at most 20 probes. The rest are for wrong and lost answers, and are
 // few enough that 12 silent links and the block's reads fit in 3 seconds.
@@ -36,7 +39,9 @@ Fault is Shown {
 // How training went. The strengths are those that locked, or else where the searches ended.
 pub data Trial { strengths: Strengths, probes: ProbeCount, fault: Fault? }
 
-type FailureCount = Int where 0 <= it < max_searches
+// Where a search runs out. The lane was too weak below this strength, and too strong from it on.
+type Edge = Int where 0 <= it < edge_count
+const edge_count = max_strength + 2
 
 // The strengths from `low` to `high` haven't been ruled out for this lane.
 type Search {
@@ -47,8 +52,9 @@ type Search {
   // The answer is probably beside the first guess, so the next step is of one and not a halving.
   is_near: Bool,
 
-  // How many earlier searches ran out before the lane had locked.
-  failures: FailureCount = 0,
+  // How many earlier searches ran out before the lane had locked, and how many at each edge.
+  failures: u8 = 0,
+  failures_at: [u8; edge_count] = [0; edge_count],
 
   // Whether the lane has locked, in this search or an earlier one.
   has_locked: Bool = false,
@@ -76,10 +82,25 @@ fn Search.narrowed(self, signal: Signal) -> Search? {
 // A worn cable can give a wrong answer, which may rule out the right strength. So a search that
 // runs out is begun again from where it ended, which takes only a probe or two if it was right.
 // A lane that has locked is known to have a window, so it's searched until the probes run out.
+// Returns none if the lane is to be blamed.
 fn Search.next(self, signal: Signal) -> Search? {
+  proved require @has_failed_at_most(max_probes)
+
   if @narrowed(signal) is some(search) { return search }
-  failures = if @has_locked { @failures } else { try FailureCount.of(@failures + 1) }
-  Search { strength: @strength, is_near: true, failures, has_locked: @has_locked }
+  var again = Search { ..self, low: 0, high: max_strength, is_near: true }
+  if @has_locked { return again }
+
+  edge = edge_of(@strength, signal)
+  again.failures += 1
+  again.failures_at[edge] += 1
+  if again.is_sure_of(edge) { none } else { again }
+}
+
+// A dropout can only raise the edge. So a search that found a lower one was probably right, and it
+// takes several more to overrule it.
+fn Search.is_sure_of(self, edge: Edge) -> Bool {
+  @failures >= min_searches
+    and @failures_at[edge] >= min_agreeing * (1 + @failures_at[..edge].sum(count => Int(count)))
 }
 
 // The first lane to fail twice is searched alone until it locks or is blamed. So the later searches
@@ -91,9 +112,28 @@ spec fn Search.times_dropped(self, strength: Strength) -> Int {
   @failures + (if @low <= strength <= @high { 0 } else { 1 })
 }
 
-fn lane_fault(lane: Lane, strength: Strength, signal: Signal) -> Fault {
-  if signal == :too_weak and strength == max_strength { return :too_weak(lane) }
-  if signal == :too_strong and strength == 0 { :too_strong(lane) } else { :no_window(lane) }
+spec fn Search.has_failed_at_most(self, times: Int) -> Bool {
+  @failures <= times and every edge: Edge { @failures_at[edge] <= times }
+}
+
+// Whether each search, this one included, had its own answers for the strengths on either side.
+spec fn Search.rests_on_answers(self, lane: Lane) -> Bool {
+  every strength: Strength {
+    times_answered(lane, strength, :too_weak)
+        >= @failures_at[strength + 1] + (if @low == strength + 1 { 1 } else { 0 })
+      and times_answered(lane, strength, :too_strong)
+        >= @failures_at[strength] + (if @high == strength - 1 { 1 } else { 0 })
+  }
+}
+
+// Takes the last answer of a search that has run out.
+fn edge_of(strength: Strength, signal: Signal) -> Edge {
+  if signal == :too_weak { strength + 1 } else { strength }
+}
+
+fn lane_fault(lane: Lane, edge: Edge) -> Fault {
+  if edge > max_strength { return :too_weak(lane) }
+  if edge == 0 { :too_strong(lane) } else { :no_window(lane) }
 }
 
 // How many answers have said that a strength won't do for a lane. One that's too weak rules out
@@ -112,6 +152,14 @@ spec fn was_answered(lane: Lane, strength: Int, signal: Signal) -> Bool {
   any Connector.probe(_, strengths) returned some(signals) {
     strengths[lane] == strength and signals[lane] == signal
   }
+}
+
+spec fn times_answered(lane: Lane, strength: Strength, signal: Signal) -> Int {
+  Connector.probe.calls.count(
+    call => call.result is some(some(signals))
+      and call.args.strengths[lane] == strength
+      and signals[lane] == signal
+  )
 }
 
 spec fn has_ever_locked(lane: Lane) -> Bool {
@@ -138,6 +186,18 @@ spec fn wrong_answers(lane: Lane, truth: Truth) -> Int {
   Connector.probe.calls.count(
     call => call.result is some(some(signals)) and signals[lane] != truth[call.args.strengths[lane]]
   )
+}
+
+spec fn each_repeat_is_wrong_too(lane: Lane) -> Bool {
+  every truth: Truth {
+    every strength: Strength {
+      every signal: Signal {
+        if signal != truth[strength] {
+          times_answered(lane, strength, signal) <= wrong_answers(lane, truth)
+        }
+      }
+    }
+  }
 }
 
 spec fn is_true_of(fault: Fault, truth: Truth) -> Bool {
@@ -253,6 +313,9 @@ internal fn train(link: Link, hint: Strengths?) -> Trial uses Connector {
           or was_answered(lane, searches[lane].high + 1, :too_strong))
     }
 
+    invariant every lane in 0..max_lanes { searches[lane].has_failed_at_most(earlier_probes) }
+    invariant every lane in 0..max_lanes { searches[lane].rests_on_answers(lane) }
+    invariant every lane in 0..max_lanes { each_repeat_is_wrong_too(lane) }
     invariant every lane in link.lanes..max_lanes { searches[lane].failures == 0 }
     invariant every lanes: [QuietLane; max_lanes] {
       if is_quiet(link, lanes) {
@@ -297,10 +360,19 @@ internal fn train(link: Link, hint: Strengths?) -> Trial uses Connector {
       is_waiting = searches.any(search => search.is_suspect()) and not searches[lane].is_suspect()
       if is_waiting and signals[lane] != :locked { continue }
 
-      searches[lane] = searches[lane].next(signals[lane]) else return Trial {
-        strengths,
-        probes,
-        fault: lane_fault(lane, strengths[lane], signals[lane]),
+      searches[lane] = searches[lane].next(signals[lane]) else {
+        edge = edge_of(strengths[lane], signals[lane])
+        prove each_repeat_is_wrong_too(lane)
+        prove edge == 0 or times_answered(lane, edge - 1, :too_weak) >= min_agreeing
+        prove edge > max_strength or times_answered(lane, edge, :too_strong) >= min_agreeing
+        prove every truth: Truth {
+          if wrong_answers(lane, truth) < min_agreeing {
+            (edge == 0 or truth[edge - 1] == :too_weak)
+              and (edge > max_strength or truth[edge] == :too_strong)
+          }
+        }
+
+        return Trial { strengths, probes, fault: lane_fault(lane, edge) }
       }
 
       strengths[lane] = searches[lane].strength
