@@ -1,7 +1,7 @@
 // A lecturer's day, in simulated halls.
 
 import handshake { Driver }
-import handshake/capabilities { Abilities, mode_entries }
+import handshake/capabilities { Abilities, mode_entries, seal }
 import handshake/connector { Connector, ConnectorId }
 import handshake/limits { Limits }
 import handshake/modes { Mode }
@@ -64,6 +64,14 @@ fn main() {
   hall.cable = Cable(10)
   driver.limits.max_pixel_clock_khz = 50_000
   connect("A guest brings a very old laptop", edit driver, edit hall)
+
+  var annex = Hall(ConnectorId(2), Cable(10)), faulty = Projector(Abilities { ..modern, id: 1004 })
+  faulty.block[25] = 18  // This is the depth of its first mode.
+  seal(edit faulty.block)
+  annex.plug_in(faulty)
+  driver.limits = Limits {}
+  driver.wishes = Wishes {}
+  connect("The annex, whose projector lists an impossible mode", edit driver, edit annex)
 }
 
 fn connect(scene: Str, edit driver: Driver, edit hall: Hall) {

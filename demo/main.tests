@@ -50,5 +50,9 @@ test "the lecturer's day" {
       Not 1920x1080 at 60 Hz, 8-bit: its pixel clock of 133,320 kHz is beyond the computer's limit of 50,000 kHz
       Not 1280x720 at 59.94 Hz, 8-bit: its pixel clock of 60,405 kHz is beyond the computer's limit of 50,000 kHz
       Not 3840x2160 at 30 Hz, 8-bit: its pixel clock of 257,661 kHz is beyond the computer's limit of 50,000 kHz
+    The annex, whose projector lists an impossible mode
+      Showing 3840x2160 at 30 Hz, 8-bit, on 4 lanes at 8100 Mb/s
+      Took 19ms: 1 read and 3 probes
+      In the block, entry 0 (3840x2160 at 60 Hz, 18-bit) has an impossible depth
     """
 }
