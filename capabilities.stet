@@ -35,6 +35,19 @@ const checksum_at = 124
 pub type Block = [u8; block_size]
 pub type ModeCount = Int where 0 <= it <= max_modes
 
+pub type EntryNumber = width | height | refresh | depth
+
+// A mode entry with a number that no Mode can have. Its numbers are as the block lists them, so the
+// refresh is in centihertz, and its position is counted from 0.
+pub data UnusableEntry {
+  position: Size,
+  width: u16,
+  height: u16,
+  refresh: u16,
+  depth: u8,
+  first_impossible: EntryNumber,
+}
+
 // A projector supports every rate up to `rate`, and every width up to `lanes`.
 pub data Abilities {
   id: u64,
@@ -43,8 +56,10 @@ pub data Abilities {
   lanes: LaneCount,
   modes: [Mode?; max_modes],
 
-  // The entries whose numbers no Mode can have. They're left out so that the rest can be used.
+  // How many entries were left out of the modes so that the rest can be used, and what each one
+  // said, at its position.
   unusable_entries: ModeCount = 0,
+  unusable: [UnusableEntry?; max_modes] = [none; max_modes],
 }
 
 pub type BadBlock = checksum | magic | rate | lanes | mode_count
@@ -99,6 +114,25 @@ spec fn is_entry(block: Block, index: Int, entry: Mode?) -> Bool {
   }
 }
 
+// Whether an entry is recorded just if it's in use and impossible, and as the block has it.
+spec fn is_accounted_for(block: Block, index: Int, record: UnusableEntry?) -> Bool {
+  if not 0 <= index < min(block[18], 15) { return record is none }
+  at = 19 + 7 * index
+  width = block.load_le16(at)
+  height = block.load_le16(at + 2)
+  refresh = block.load_le16(at + 4)
+  depth = block[at + 6]
+  entry = record else return width >= 64 and height >= 64 and refresh >= 1000 and 6 <= depth <= 16
+  entry.position == index
+    and (entry.width, entry.height, entry.refresh, entry.depth) == (width, height, refresh, depth)
+    and match entry.first_impossible {
+      :width => width < 64
+      :height => width >= 64 and height < 64
+      :refresh => width >= 64 and height >= 64 and refresh < 1000
+      :depth => width >= 64 and height >= 64 and refresh >= 1000 and not 6 <= depth <= 16
+    }
+}
+
 pub fn decode(block: Block) -> Abilities fails BadBlock {
   claim if succeeds { is_intact(block) }
   claim if fails problem { problem == first_flaw(block) } else { first_flaw(block) is none }
@@ -111,6 +145,11 @@ pub fn decode(block: Block) -> Abilities fails BadBlock {
       and result.lanes == block[17]
       and result.unusable_entries == result.modes[..block[18]].count(entry => entry is none)
       and every index, entry in result.modes { is_entry(block, index, entry) }
+  }
+
+  // No entry vanishes. One that gives no mode is recorded, with the first number that's to blame.
+  claim if succeeds {
+    every index, record in result.unusable { is_accounted_for(block, index, record) }
   }
 
   if not is_intact(block) { fail :checksum }

@@ -27,7 +27,8 @@ test "the layout, byte for byte" {
 
 test "decoding undoes encoding" (abilities: Abilities) {
   modes = mode_entries(abilities.modes.filter_map(entry => entry))
-  expect decode(encode(abilities)) == Abilities { ..abilities, modes, unusable_entries: 0 }
+  expect decode(encode(abilities))
+    == Abilities { ..abilities, modes, unusable_entries: 0, unusable: [none; max_modes] }
 }
 
 test "a full list of modes fits" {
