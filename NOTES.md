@@ -17,6 +17,7 @@ None.
 11. Once I've had a picture, damage to the block alone doesn't leave me without one. On another connector, or if the plug has been pulled since, rule 3 comes first.
 12. A report says that it rests on the earlier block exactly when it does.
 13. A rejection for training tells me what failed at the slowest rate that could have carried the mode, on the fewest lanes that would do, of the links that both ends allow.
+14. A listed mode with an impossible number never vanishes unexplained. Every report lists it, apart from the rejections.
 
 ## Settled by the owner
 - **Swaps.** The hardware isn't trusted to stop the picture when the plug is pulled. `poll` leaves a picture alone only if its lanes are locked, this driver started it, and the connector, its plug count, the wishes and the limits are what they were then. Otherwise it connects, even if the same projector came back.
@@ -42,7 +43,6 @@ None.
 - Of a link's bad lanes, the reason names the first whose search has failed twice.
 - A link that could carry none of the modes that both ends allow isn't tried.
 - A listed mode that's beyond the projector's own pixel clock isn't used.
-- A mode entry with impossible numbers is left out and counted in `unusable_entries`, with no rejection, and the other modes are still used. An impossible header gives no picture.
 - Every number in a wish or a limit is at least 1, and only the lanes and the rate have an upper bound. A wish that no mode could meet can still be set.
 - If each end has a link that could carry a mode, but they have none in common, the reason is the computer's links.
 - The failure `no_link` blames the computer only if the projector could have shown some mode, and the limits rule out every such mode. If they leave one and training fails, its text is the usual one, and the rejections say what the limits cost.

@@ -33,7 +33,7 @@ Showing 1920x1080 at 60 Hz, 8-bit, on 4 lanes at 2700 Mb/s
 Not 3840x2160 at 60 Hz, 8-bit: it needs 12,542,736 kb/s, but on 4 lanes at 5400 Mb/s, lane 0 is too weak at full strength
 ```
 
-demo/main.stet goes through a lecturer's day, with failures, a swap, wishes, limits and a trodden cable. Build it with `stet build demo/main.stet -o tmp/demo`, and run `tmp/demo`.
+demo/main.stet goes through a lecturer's day, with failures, a swap, wishes, limits, a trodden cable and a second hall whose projector lists an impossible mode. Build it with `stet build demo/main.stet -o tmp/demo`, and run `tmp/demo`.
 
 | Call | What it does |
 |-|-|
@@ -42,6 +42,7 @@ demo/main.stet goes through a lecturer's day, with failures, a swap, wishes, lim
 | `driver.wishes`, `driver.limits` | Can be read and set at any time, as below. |
 | `connection.missed_wishes()` | Lists the wishes that its mode misses, in the order that they count. |
 | `report.rejections()` | Lists the modes that outrank the chosen one, with the wishes or without them. They're best first with the wishes, each with its reason. The failure `:no_link` has a report too. |
+| `report.unusable_entries()` | Lists the block's entries that have an impossible number, as below. |
 | `report.why_not(mode)` | Gives the reason for one mode. |
 | `report.rests_on_earlier_block` | Says whether the block was damaged beyond repair, and the earlier one was used, as below. |
 | `mode.timing()` | Works out the porches, syncs and pixel clock. |
@@ -74,6 +75,18 @@ Wishes count in that order, and rule nothing out. A mode that meets one beats a 
 Each stays until it's changed, whichever projector is plugged in, and counts from the next `poll` or `connect`. To clear one, set it to `none`, and to clear them all, assign `Wishes {}` or `Limits {}`. The types are in hall/handshake/wishes and hall/handshake/limits, apart from `Rate` and `LaneCount`, which are in hall/handshake/links. They can't hold an impossible value, so check a number from outside with `LaneCount.of(n)`, `Kilohertz.of(n)` or `Positive.of(n)`, which return none for one.
 
 A rejection's reason is the first that applies: the projector's pixel clock or fastest link, the computer's pixel clock or links, the wish on which the mode lost if it only outranks the chosen one without the wishes, and failed training. That last says what failed at the slowest rate that could have carried the mode, on the fewest lanes that would do. If the limits alone leave no mode, the handshake fails with `:no_link` and no probe, and its text blames the computer.
+
+## When the block lists an impossible mode
+A mode's width and height must be at least 64, its refresh at least 10 Hz, and its depth from 6 to 16. An entry that breaks one of those is left out, and the others are still used. It can't be ranked, so it isn't among the rejections. Every report lists such entries in the block's order, even if there's no link or it rests on the earlier block:
+
+```stet
+for entry in connection.report.unusable_entries() { Console.print("In the block, {entry}") }
+```
+```
+In the block, entry 0 (3840x2160 at 60 Hz, 18-bit) has an impossible depth
+```
+
+Each has its `position`, counted from 0, its `width`, `height`, `refresh` and `depth` as they're listed, and the `first_impossible` of those four. Entries past the block's count aren't listed.
 
 ## When the block can't be reread
 If 15 reads leave the block damaged beyond repair, `connect` and `poll` go on with the *earlier block*, which is that of this driver's last handshake that gave a picture. Handshakes that have failed since don't make it forget that block. The rest is as usual, under the wishes and limits that are set now, and may end in `:no_link`. Either way, the report has `rests_on_earlier_block` set, 15 `reads`, and `is_repaired` false.
@@ -124,7 +137,7 @@ The rules are:
 - **The picture.** It's only started once the projector has said, in the latest probe, that every lane of the link has locked. It's off during training and after any failure. The `Connection` has the mode and the link that were used.
 - **The end.** A handshake ends within 15 reads and 576 probes. Nothing in `connect`, `poll`, a report or their texts can panic (proved.stet). The Connector's provider still can, as the simulator does if it's misused.
 - **Swaps.** A replacement never inherits the old projector's modes. The mode comes from a block that was read in this handshake, or from the earlier block if that came from this connector and the plug hasn't been pulled since. The driver looks at the connector's id and plug count before its first read and after it has started the picture, as well as in between, and fails with `:replugged` exactly when it sees a change. A picture that's already running can reach a replacement until that handshake ends, or until the next `poll`. Only the hardware can stop it sooner, as connector.stet says.
-- **The block.** It's only believed if it passes its checksum, and it's either one copy or the copies' bit-by-bit majority. Reading only fails after 15 reads, if no copy is intact and nor is the majority of them all. The abilities are what the block's bytes say, and `decode` only refuses a block for a flaw that it has. That `connect` never turns down a sound block is only tested.
+- **The block.** It's only believed if it passes its checksum, and it's either one copy or the copies' bit-by-bit majority. Reading only fails after 15 reads, if no copy is intact and nor is the majority of them all. The abilities are what the block's bytes say. Each entry within its count either gives a mode, or is recorded with its position, its numbers and the first that's impossible. `decode` only refuses a block for a flaw that it has. That `connect` never turns down a sound block is only tested.
 - **The earlier block.** It's that of the last handshake that gave a picture, and no failure changes it. It's used exactly when the projector answered a read, 15 reads gave no intact block, and that picture was on this connector, whose plug hasn't been pulled since. The handshake then gives a picture, unless it finds no link or the plug is pulled. A report says that it rests on the earlier block exactly when it does, and then gives 15 reads and no repair.
 - **Training.** If every probe gets a true answer, and each of a link's lanes has a strength that works, the link locks. That it does so on a noisy cable is only tested. A failed link's fault agrees with what the projector answered on that link. A lane is only blamed if it never locked there, and each of its strengths was ruled out eight times. So it takes at least eight wrong answers to get a sound lane blamed. A lane's fault is true of it unless at least four answers about it on that link were wrong, of whatever kind.
 - **Reasons.** `rejections` lists, once each and best first, the modes that outrank the chosen one with the wishes or without them. Each has the first reason that applies, and that reason agrees with the block, the limits, the wishes and how training went. If it's failed training, it names the link with the slowest rate, and then the fewest lanes, of those that both ends allow and that could have carried the mode. It gives that link's fault.
@@ -144,7 +157,8 @@ The rules are:
 - That remembered settings shorten the next handshake, that the remembered link goes first in a tie, and which projector is forgotten when the memory is full.
 - Which wishes `missed_wishes` lists and their order, and that the links with the wished-for mode are trained first.
 - That a mode that's lost to one dead lane is put down to that lane, on every length to 100 m.
-- The text of every failure, fault and rejection.
+- That `unusable_entries` lists the recorded entries in order.
+- The text of every failure, fault, rejection and unusable entry.
 - That a driver that goes among several simulated halls tells them apart.
 - That `poll` mends a lost picture, or one that was started on a false lock.
 - The simulator. The driver has never been run on real hardware.

@@ -17,7 +17,7 @@ must not panic
 
 import crc
 import ./links { LaneCount, Link, Rate }
-import ./modes { Centihertz, Depth, Mode, Pixels }
+import ./modes { Centihertz, Depth, Mode, Pixels, mode_text }
 
 pub const block_size = 128
 pub const max_modes = 15
@@ -46,6 +46,13 @@ pub data UnusableEntry {
   refresh: u16,
   depth: u8,
   first_impossible: EntryNumber,
+}
+
+UnusableEntry is Shown {
+  fn text(self) -> Text {
+    numbers = mode_text(@width, @height, @refresh, @depth)
+    "entry {@position} ({numbers}) has an impossible {@first_impossible.name}"
+  }
 }
 
 // A projector supports every rate up to `rate`, and every width up to `lanes`.
@@ -159,7 +166,27 @@ pub fn decode(block: Block) -> Abilities fails BadBlock {
   count = ModeCount.of(block[count_at]) else fail :mode_count
 
   var modes: [Mode?; max_modes] = [none; max_modes]
-  for i in 0..count { modes[i] = decode_mode(block, entries_at + i * entry_size) }
+  var unusable: [UnusableEntry?; max_modes] = [none; max_modes]
+  for position in 0..count {
+    at = entries_at + position * entry_size
+    width = block.load_le16(at)
+    height = block.load_le16(at + 2)
+    refresh = block.load_le16(at + 4)
+    depth = block[at + 6]
+    modes[position] = mode_of(width, height, refresh, depth) catch first_impossible {
+      unusable[position] = UnusableEntry {
+        position,
+        width,
+        height,
+        refresh,
+        depth,
+        first_impossible,
+      }
+
+      continue
+    }
+  }
+
   Abilities {
     id: block.load_le64(id_at),
     max_pixel_clock_khz: block.load_le32(pixel_clock_at),
@@ -167,17 +194,17 @@ pub fn decode(block: Block) -> Abilities fails BadBlock {
     lanes,
     modes,
     unusable_entries: modes[..count].count(mode => mode is none),
+    unusable,
   }
 }
 
-fn decode_mode(block: Block, at: Size) -> Mode? {
-  require at <= checksum_at - entry_size
-
+// Fails with the first number that's impossible.
+fn mode_of(width: u16, height: u16, refresh: u16, depth: u8) -> Mode fails EntryNumber {
   Mode {
-    width: try Pixels.of(block.load_le16(at)),
-    height: try Pixels.of(block.load_le16(at + 2)),
-    refresh: try Centihertz.of(block.load_le16(at + 4)),
-    depth: try Depth.of(block[at + 6]),
+    width: Pixels.of(width) else fail :width,
+    height: Pixels.of(height) else fail :height,
+    refresh: Centihertz.of(refresh) else fail :refresh,
+    depth: Depth.of(depth) else fail :depth,
   }
 }
 

@@ -15,10 +15,13 @@ pub type Depth = Int where 6 <= it <= 16
 pub data Mode { width: Pixels, height: Pixels, refresh: Centihertz, depth: Depth = 8 }
 
 Mode is Shown {
-  fn text(self) -> Text {
-    fraction = if @refresh % 100 == 0 { "" } else { ".{(@refresh % 100).zero_pad(2)}" }
-    "{@width}x{@height} at {@refresh / 100}{fraction} Hz, {@depth}-bit"
-  }
+  fn text(self) -> Text { mode_text(@width, @height, @refresh, @depth) }
+}
+
+// The numbers needn't be ones that a Mode can have.
+internal fn mode_text(width: Size, height: Size, refresh: Size, depth: Size) -> Text {
+  fraction = if refresh % 100 == 0 { "" } else { ".{(refresh % 100).zero_pad(2)}" }
+  "{width}x{height} at {refresh / 100}{fraction} Hz, {depth}-bit"
 }
 
 // More pixels come first, because slides need detail more than motion. The width breaks ties, so

@@ -4,7 +4,7 @@ pub module
 
 must only panic explicitly
 
-import ./capabilities { Abilities }
+import ./capabilities { Abilities, UnusableEntry }
 import ./choice { best_mode, is_possible }
 import ./limits { Kilohertz, Limits }
 import ./links { LaneCount, Link, Rate, link_count }
@@ -89,6 +89,12 @@ internal fn Report.new(
 
 // How many training attempts were made, over all of the links.
 pub fn Report.probes(self) -> Int { @trials.sum(trial => trial?.probes else 0) }
+
+// The block's entries that have an impossible number, in its order. They can't be ranked, so they
+// aren't among the rejections.
+pub fn Report.unusable_entries(self) -> List<UnusableEntry> {
+  @abilities.unusable.filter_map(entry => entry)
+}
 
 // The first of these that applies is given. The first three are the projector's, and the computer's
 // have its limits. The case `wish` is for a mode that only outranks the chosen one without the

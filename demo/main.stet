@@ -80,7 +80,7 @@ fn connect(scene: Str, edit driver: Driver, edit hall: Hall) {
   connection = with Connector = edit hall {
     driver.connect() catch problem {
       Console.print("  No picture: {problem}")
-      if problem is :no_link(report) { print_rejections(report) }
+      if problem is :no_link(report) { print_reasons(report) }
       return
     }
   }
@@ -93,9 +93,10 @@ fn connect(scene: Str, edit driver: Driver, edit hall: Hall) {
   if report.rests_on_earlier_block { Console.print("  Going by the earlier block") }
   for wish in connection.missed_wishes() { Console.print("  Misses the wish for {wish}") }
   Console.print("  Took {hall.elapsed - start}: {reads}{repair} and {probes}")
-  print_rejections(report)
+  print_reasons(report)
 }
 
-fn print_rejections(report: Report) {
+fn print_reasons(report: Report) {
   for rejection in report.rejections() { Console.print("  Not {rejection}") }
+  for entry in report.unusable_entries() { Console.print("  In the block, {entry}") }
 }
