@@ -15,8 +15,8 @@ const min_searches = 8
 // This many of them must have ended in the same place, which then says what the fault is.
 const min_agreeing = 4
 
-// On a quiet cable those take at most 20 probes. The rest are for wrong and lost answers, and are
-// few enough that 12 silent links and the block's reads fit in 3 seconds.
+// On a quiet cable the searches take at most 20 probes. The rest are for wrong and lost answers,
+// and are few enough that 12 silent links and the block's reads fit in 3 seconds.
 pub const max_probes = 48
 pub type ProbeCount = Int where 0 <= it <= max_probes
 
@@ -148,12 +148,6 @@ spec fn times_ruled_out(lane: Lane, strength: Strength) -> Int {
   )
 }
 
-spec fn was_answered(lane: Lane, strength: Int, signal: Signal) -> Bool {
-  any Connector.probe(_, strengths) returned some(signals) {
-    strengths[lane] == strength and signals[lane] == signal
-  }
-}
-
 spec fn times_answered(lane: Lane, strength: Strength, signal: Signal) -> Int {
   Connector.probe.calls.count(
     call => call.result is some(some(signals))
@@ -166,13 +160,14 @@ spec fn has_ever_locked(lane: Lane) -> Bool {
   any Connector.probe(_, _) returned some(signals) { signals[lane] == :locked }
 }
 
-// Whether the projector's answers were as a fault's text says.
+// Whether the projector's answers were as a fault's text says. For a lane, that's four times over.
 spec fn really_happened(fault: Fault) -> Bool {
   match fault {
-    :too_weak(lane) => was_answered(lane, max_strength, :too_weak)
-    :too_strong(lane) => was_answered(lane, 0, :too_strong)
-    :no_window(lane) => any weak: Strength {
-      was_answered(lane, weak, :too_weak) and was_answered(lane, weak + 1, :too_strong)
+    :too_weak(lane) => times_answered(lane, max_strength, :too_weak) >= 4
+    :too_strong(lane) => times_answered(lane, 0, :too_strong) >= 4
+    :no_window(lane) => any weak in 0..max_strength {
+      times_answered(lane, weak, :too_weak) >= 4
+        and times_answered(lane, weak + 1, :too_strong) >= 4
     }
     :unsettled => Connector.probe.calls.size == max_probes and Connector.probe returned some(_)
     :silent => Connector.probe.calls.size == max_probes and Connector.probe never returned some(_)
@@ -188,6 +183,7 @@ spec fn wrong_answers(lane: Lane, truth: Truth) -> Int {
   )
 }
 
+// An answer that's wrong counts as wrong each time that it's given.
 spec fn each_repeat_is_wrong_too(lane: Lane) -> Bool {
   every truth: Truth {
     every strength: Strength {
@@ -307,12 +303,6 @@ internal fn train(link: Link, hint: Strengths?) -> Trial uses Connector {
 
     invariant every lane in 0..link.lanes { searches[lane].has_locked == has_ever_locked(lane) }
     invariant has_answered == Connector.probe returned some(_)
-    invariant every lane in 0..max_lanes {
-      (searches[lane].low == 0 or was_answered(lane, searches[lane].low - 1, :too_weak))
-        and (searches[lane].high == max_strength
-          or was_answered(lane, searches[lane].high + 1, :too_strong))
-    }
-
     invariant every lane in 0..max_lanes { searches[lane].has_failed_at_most(earlier_probes) }
     invariant every lane in 0..max_lanes { searches[lane].rests_on_answers(lane) }
     invariant every lane in 0..max_lanes { each_repeat_is_wrong_too(lane) }
