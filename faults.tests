@@ -1,6 +1,5 @@
 // Whether what a report says of a lane is true, when some of the projector's answers aren't.
 
-import arrays
 import ./connector { Connector, Strength }
 import ./fallback { train_best_link }
 import ./handshake { Driver }
@@ -81,17 +80,21 @@ fn is_false(fault: Fault, windows: [Window; 4]) -> Bool {
 // A sound one locks at a single strength, which is the easiest to miss.
 type DrawnLane = sound(Strength) | turning(Strength) | dead
 
+fn DrawnLane.window(self) -> Window {
+  match self {
+    :sound(strength) => Window { weakest: strength, strongest: strength }
+    :turning(strength) => turning_at(strength)
+    :dead => turning_at(16)
+  }
+}
+
 test "at most 1 handshake in 1,000 names a false fault, for any lanes and any memory" (
   lanes: [DrawnLane; 4],
   hints: Hints,
   seed: u64,
 ) {
   set_time_limit(120s)
-  windows = arrays.map(lanes, lane => match lane {
-    :sound(strength) => Window { weakest: strength, strongest: strength }
-    :turning(strength) => turning_at(strength)
-    :dead => turning_at(16)
-  })
+  windows = [lanes[0].window(), lanes[1].window(), lanes[2].window(), lanes[3].window()]
 
   // This projector has a mode for every link, so all 12 may be tried.
   var misleading = 0
