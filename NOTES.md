@@ -18,6 +18,7 @@ None.
 12. A report says that it rests on the earlier block exactly when it does.
 13. A rejection for training tells me what failed at the slowest rate that could have carried the mode, on the fewest lanes that would do, of the links that both ends allow.
 14. A listed mode with an impossible number never vanishes unexplained. Every report lists it, apart from the rejections.
+15. The package installs without complaint, and all that README.md calls proved is also proved when I check it from my own program.
 
 ## Settled by the owner
 - **Swaps.** The hardware isn't trusted to stop the picture when the plug is pulled. `poll` leaves a picture alone only if its lanes are locked, this driver started it, and the connector, its plug count, the wishes and the limits are what they were then. Otherwise it connects, even if the same projector came back.

@@ -12,3 +12,6 @@ export STET_CACHE="$work/cache"
 stet new "$work/program" tool empty > /dev/null
 cd "$work/program"
 stet add "$package" hall/handshake
+
+# Adding a package needn't prove all of its claims, but this does.
+stet prove deps
