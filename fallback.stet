@@ -157,6 +157,7 @@ pub fn train_best_link(
 
     prove best_mode(abilities, limits, wishes, picture.link) == picture.mode
     prove is_best(abilities, limits, wishes, picture.link, picture.mode)
+    prove has_any_mode(abilities, limits)
     at = Int(picture.link)
     trial = train(picture.link, hints.strengths[at])
     trials[at] = trial

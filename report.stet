@@ -115,6 +115,9 @@ spec fn has_link_for(abilities: Abilities, limits: Limits, mode: Mode) -> Bool {
 }
 
 pub spec fn has_any_mode(abilities: Abilities, limits: Limits) -> Bool {
+  // As with nothing_better, Driver.connect's proof gets lost if it looks inside.
+  opaque
+
   any entry in abilities.modes {
     entry is some(mode) and has_link_for(abilities, limits, mode)
   }
