@@ -162,10 +162,6 @@ pub fn train_best_link(
     trial = train(picture.link, hints.strengths[at])
     trials[at] = trial
     if trial.fault is none {
-      prove last Connector.probe(link, _) returned some(signals)
-        and link == picture.link
-        and every lane in 0..link.lanes { signals[lane] == :locked }
-
       proof no_link_is_left(abilities, limits, wishes, trials, picture)
       return Outcome { picture, trials }
     }

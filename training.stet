@@ -241,7 +241,8 @@ internal fn train(link: Link, hint: Strengths?) -> Trial uses Connector {
   // It succeeds only on the projector's word that every lane has locked, at the settings that the
   // connector is left with.
   claim if result.fault is none {
-    last Connector.probe(link, strengths) returned some(signals)
+    last Connector.probe(probed, strengths) returned some(signals)
+      and probed == link
       and strengths == result.strengths
       and every lane in 0..link.lanes { signals[lane] == :locked }
   }
