@@ -19,6 +19,7 @@ None.
 13. A rejection for training tells me what failed at the slowest rate that could have carried the mode, on the fewest lanes that would do, of the links that both ends allow.
 14. A listed mode with an impossible number never vanishes unexplained. Every report lists it, apart from the rejections.
 15. The package installs without complaint, and all that README.md calls proved is also proved when I check it from my own program.
+16. README.md's examples and the demo each build in under 30 seconds without `--dev`, and print what's shown.
 
 ## Settled by the owner
 - **Swaps.** The hardware isn't trusted to stop the picture when the plug is pulled. `poll` leaves a picture alone only if its lanes are locked, this driver started it, and the connector, its plug count, the wishes and the limits are what they were then. Otherwise it connects, even if the same projector came back.
