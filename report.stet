@@ -202,16 +202,17 @@ pub fn Report.why_not(self, mode: Mode) -> Reason? {
 
   if @is_passed_over(mode) { return :wish(try @wishes.deciding_wish(try @chosen, mode)) }
 
-  var reason: Reason? = none
+  // Only the link is kept, since a loop that keeps a Reason and matches on it hangs `stet build`.
+  var easiest: Link? = none
   for link in Link.all {
     if not @could_carry(link, mode) { continue }
-    trial = try @trials[Int(link)]
-    fault = try trial.fault
-    if reason is some(:training(named, _)) and named.is_easier_than(link) { continue }
-    reason = :training(link, fault)
+    if @trials[Int(link)]?.fault is none { return none }
+    if easiest is some(leader) and leader.is_easier_than(link) { continue }
+    easiest = link
   }
 
-  reason
+  named = try easiest
+  :training(named, try @trials[Int(named)]?.fault)
 }
 
 pub data Rejection { mode: Mode, reason: Reason }
