@@ -162,3 +162,8 @@ The rules are:
 - That a driver that goes among several simulated halls tells them apart.
 - That `poll` mends a lost picture, or one that was started on a false lock.
 - The simulator. The driver has never been run on real hardware.
+
+## Checking it
+In your own program, `stet prove deps` proves all that's called proved above.
+
+In this project, run `stet prove --thorough` and then `stet test --thorough --scripts`. The second includes `test/importer.sh`, which you can also run by itself, in under a minute. It adds the package to a new program and runs `stet prove deps` there, without this project's saved proofs or your cache. It then builds each example on this page, three variations and the demo, without `--dev`, and releases the first example. Each must build within 30 seconds, and print just what's expected.
