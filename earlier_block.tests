@@ -1,17 +1,16 @@
 // Handshakes whose block is damaged beyond repair, and which may go on with the earlier one.
 
-import ./capabilities { Abilities, encode, mode_entries }
+import ./capabilities { Abilities, encode }
 import ./connector { Connector }
 import ./handshake { Connection, Driver }
 import ./limits { Limits }
 import ./report { Report }
-import ./samples { aging, hall_with, hd, slow_ultra_hd, ultra_hd, versatile, xga }
+import ./samples {
+  aging, boxy, hall_with, scrambling, slow_ultra_hd, twin, ultra_hd, versatile, wxga, xga,
+}
 import ./simulator { Cable, Projector }
-import ./wishes { Shape }
 
 with Connector = hall_with(versatile, Cable(10))
-
-fn scrambling(meters: u8) -> Cable { Cable { ..Cable(meters), bit_errors: 0.5 } }
 
 // Returns a driver that has a picture running, on the quiet cable.
 fn lecturing() -> Driver {
@@ -60,7 +59,7 @@ test "a cable that has got worse falls back through the earlier block's modes" {
 test "the earlier block is used under the wishes and limits that are set now" {
   var driver = lecturing()
   Connector.cable = scrambling(10)
-  driver.wishes.shape = Shape { width: 4, height: 3 }
+  driver.wishes.shape = boxy
   wished = reconnect(edit driver)
   expect wished.mode == xga and wished.report.rests_on_earlier_block
 
@@ -115,9 +114,6 @@ test "nor has one whose block was read, but gave no picture" {
   Connector.cable = scrambling(10)
   expect driver.connect() fails :bad_block(:checksum)
 }
-
-// It has the same id and links, so that only its modes tell it apart.
-const twin = Abilities { ..versatile, modes: mode_entries([hd]) }
 
 test "a block that's repaired on the last read counts, and becomes the earlier one" {
   var driver = lecturing()
@@ -182,7 +178,7 @@ test "a replacement that has had a picture falls back on its own block" {
   _ = driver.connect()
   Connector.cable = scrambling(10)
   expect driver.connect().report.rests_on_earlier_block
-  expect Connector.screen() == :picture(hd)
+  expect Connector.screen() == :picture(wxga)
 }
 
 test "with 15 bits in 100 flipped, 2,000 reconnections all give the picture" {

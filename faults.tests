@@ -6,12 +6,9 @@ import ./handshake { Driver }
 import ./links { Link }
 import ./memory { Hints }
 import ./report { Report }
-import ./samples { hall_with, lecture, modern, slow_ultra_hd, ultra_hd }
+import ./samples { cable_of, hall_with, lecture, modern, only, slow_ultra_hd, turning_at, ultra_hd }
 import ./simulator { Cable, Window }
 import ./training { Fault }
-
-// A lane that's too weak below this strength, and too strong from there on.
-fn turning_at(strength: Int) -> Window { Window { weakest: strength, strongest: strength - 1 } }
 
 fn with_lane_1(window: Window, dropouts: F64 = 0.0) -> Cable {
   var cable = Cable { ..Cable(10), dropouts }
@@ -82,7 +79,7 @@ type DrawnLane = sound(Strength) | turning(Strength) | dead
 
 fn DrawnLane.window(self) -> Window {
   match self {
-    :sound(strength) => Window { weakest: strength, strongest: strength }
+    :sound(strength) => only(strength)
     :turning(strength) => turning_at(strength)
     :dead => turning_at(16)
   }
@@ -98,7 +95,7 @@ test "at most 1 handshake in 1,000 names a false fault, for any lanes and any me
 
   // This projector has a mode for every link, so all 12 may be tried.
   var misleading = 0
-  with Connector = hall_with(modern, Cable { windows: [windows; 4], dropouts: 0.1 }, seed) {
+  with Connector = hall_with(modern, Cable { ..cable_of(windows), dropouts: 0.1 }, seed) {
     for _ in 0..3000 {
       trials = train_best_link(modern, hints).trials
       if trials.any(trial => trial?.fault is some(fault) and is_false(fault, windows)) {

@@ -4,9 +4,10 @@ import ./modes { Depth }
 import ./report { Rejection }
 import ./samples {
   Switcher, aging, video_full_hd, wuxga, xga, film_ultra_hd, versatile, deep_ultra_hd, full_hd,
-  hall_with, hd, lecture, modern, slow_ultra_hd, ultra_hd, vga, wxga,
+  hall_with, hd, lecture, modern, slow_ultra_hd, ultra_hd, vga, wxga, boxy, cable_of, only, twin,
+  wide,
 }
-import ./simulator { Cable, Hall, Projector, Window }
+import ./simulator { Cable, Hall, Projector }
 import ./wishes { Resolution, Shape }
 
 with Connector = hall_with(modern, Cable(30))
@@ -115,8 +116,6 @@ test "a replacement that can't be read gets no picture" {
 }
 
 test "a swap at any moment of the handshake never passes on the old modes" {
-  // This one trains just as the old one does, so only the plug gives it away.
-  twin = Abilities { ..modern, modes: mode_entries([wxga]) }
   replacement = each(twin, aging)
   var refusals = 0
   for calls in 0..68 {
@@ -178,7 +177,6 @@ KeepsSettings is Connector {
 }
 
 test "a replacement isn't left with the old mode, even if the hardware has started it" {
-  twin = Abilities { ..modern, modes: mode_entries([wxga]) }
   for calls in 0..68 {
     var hall = hall_with(modern, Cable(30)), driver = Driver()
     hall.plug_in_after(calls, Projector(twin))
@@ -196,9 +194,9 @@ test "a replacement gets its own mode at the next poll, even if the lanes stay l
   var hall = hall_with(lecture, Cable(10)), switcher = Switcher {}, driver = Driver()
   with Connector = edit hall, Connector = edit switcher { expect driver.connect().mode == ultra_hd }
 
-  hall.plug_in(Projector(Abilities { ..lecture, modes: mode_entries([hd]) }))
+  hall.plug_in(Projector(twin))
   with Connector = edit hall, Connector = edit switcher {
-    expect driver.poll()?.mode == hd
+    expect driver.poll()?.mode == wxga
 
     before =
       (Connector.read_block.calls.size, Connector.probe.calls.size, Connector.blank.calls.size)
@@ -207,7 +205,7 @@ test "a replacement gets its own mode at the next poll, even if the lanes stay l
       == before
   }
 
-  expect hall.screen() == :picture(hd)
+  expect hall.screen() == :picture(wxga)
 }
 
 test "polling stops the picture for an empty socket, even if the lanes stay locked" {
@@ -338,7 +336,7 @@ test "remembering a bad cable doesn't hold back a good one, or the reverse" {
 
 test "one wrong answer doesn't cost a link whose remembered strength is at either end" {
   (strength, wrong) = each((0, Signal.too_strong), (15, Signal.too_weak))
-  Connector.cable = Cable { windows: [[Window { weakest: strength, strongest: strength }; 4]; 4] }
+  Connector.cable = cable_of([only(strength); 4])
   var driver = Driver()
   _ = driver.connect()
   Connector.probe.answer_next([Signal.locked, wrong, :locked, :locked])
@@ -361,9 +359,7 @@ Dropouts is Connector {
 
 test "a lane that has locked isn't blamed for two dropouts, and doesn't cost the picture" {
   // Lane 0 locks in the first probe, and then has to wait for the others.
-  var windows = [Window { weakest: 15, strongest: 15 }; 4]
-  windows[0] = Window { weakest: 7, strongest: 7 }
-  Connector.cable = Cable { windows: [windows; 4] }
+  Connector.cable = cable_of([only(7), only(15), only(15), only(15)])
   Connector.plug_in(Projector(Abilities { ..modern, rate: :high }))
 
   var driver = Driver()
@@ -446,8 +442,6 @@ test "it isn't blamed if training failed, or if the projector had no mode to beg
     == "no mode suits both the projector and the cable"
 }
 
-const wide = Shape { width: 16, height: 9 }
-
 test "wishes choose among the modes that a long cable carries"
     with Connector = hall_with(versatile, Cable(70)) {
   var driver = Driver()
@@ -482,8 +476,6 @@ test "the links that give the wished-for mode are trained before the remembered 
   connection = driver.connect()
   expect connection.mode == ultra_hd and connection.report.trials[Int(Link.low_x4)] is none
 }
-
-const boxy = Shape { width: 4, height: 3 }
 
 test "a poll follows the limits as they're set and cleared"
     with Connector = hall_with(versatile, Cable(10)) {

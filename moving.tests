@@ -1,10 +1,10 @@
 // A driver that's taken from one hall to another.
 
 import ./capabilities { Abilities, mode_entries }
-import ./connector { Connector, ConnectorId }
+import ./connector { Connector }
 import ./handshake { Driver }
 import ./samples { aging, hall_with, lecture, ultra_hd, xga }
-import ./simulator { Cable, Hall, Projector }
+import ./simulator { Cable }
 
 // Returns a driver that has left a picture running in the first hall.
 fn from_first_hall() -> Driver {
@@ -13,16 +13,9 @@ fn from_first_hall() -> Driver {
   driver
 }
 
-// It has the same plug count and seed as the first.
-fn second_hall(abilities: Abilities) -> Hall {
-  var hall = Hall(ConnectorId(2), Cable(10))
-  hall.plug_in(Projector(abilities))
-  hall
-}
-
 test "a second hall whose block can't be read doesn't get the first projector's mode" {
   small = Abilities { ..aging, id: each(aging.id, lecture.id), modes: mode_entries([xga]) }
-  var driver = from_first_hall(), hall = second_hall(small)
+  var driver = from_first_hall(), hall = hall_with(small, Cable(10), id: 2)
   reads = Connector.read_block.calls.size
   probes = Connector.probe.calls.size
 
@@ -37,7 +30,7 @@ test "a second hall whose block can't be read doesn't get the first projector's 
 }
 
 test "remembered settings go to a second hall, which then has its own earlier block" {
-  var driver = from_first_hall(), hall = second_hall(lecture)
+  var driver = from_first_hall(), hall = hall_with(lecture, Cable(10), id: 2)
   with Connector = edit hall {
     moved = driver.poll() else panic("the picture was left alone")
     expect moved.mode == ultra_hd and moved.report.reads == 1 and moved.report.probes() == 1

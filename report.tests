@@ -2,8 +2,8 @@ import ./capabilities { mode_entries }
 import ./connector { Connector }
 import ./handshake { Driver }
 import ./samples {
-  deep_ultra_hd, film_ultra_hd, versatile, video_full_hd, wuxga, full_hd, hall_with, lecture,
-  modern, slow_ultra_hd, ultra_hd, vga, xga,
+  deep_ultra_hd, film_ultra_hd, full_hd, full_hd_size, hall_with, lecture, modern, slow_ultra_hd,
+  ultra_hd, versatile, vga, video_full_hd, wide, wuxga, xga,
 }
 import ./simulator { Cable }
 import ./wishes { Resolution, Shape }
@@ -145,7 +145,6 @@ test "a rejection for the computer gives its limit" {
 }
 
 test "a mode that's wished for is lost to training, and the others to the wish that decided" {
-  wide = Shape { width: 16, height: 9 }
   report = report_of(versatile, Cable(70), wishes: Wishes { least_refresh_hz: 60, shape: wide })
   expect report.rejections() == [
     Rejection { mode: ultra_hd, reason: :training(:high_x4, :too_weak(0)) },
@@ -159,13 +158,12 @@ test "a mode that's wished for is lost to training, and the others to the wish t
 }
 
 test "modes that are too large are listed from the smallest" {
-  size = Resolution { width: 1920, height: 1080 }
-  report = report_of(versatile, Cable(10), wishes: Wishes { largest_size: size })
+  report = report_of(versatile, Cable(10), wishes: Wishes { largest_size: full_hd_size })
   expect report.chosen == video_full_hd
   expect report.rejections()
     == [wuxga, ultra_hd, slow_ultra_hd, film_ultra_hd].map(mode => Rejection {
       mode,
-      reason: :wish(:largest_size(size)),
+      reason: :wish(:largest_size(full_hd_size)),
     })
 }
 
@@ -187,7 +185,7 @@ test "where every wish is missed, a mode loses on the first that it misses by mo
 }
 
 test "the computer is blamed before a wish" {
-  wishes = Wishes { largest_size: Resolution { width: 1920, height: 1080 } }
+  wishes = Wishes { largest_size: full_hd_size }
   report = report_of(versatile, Cable(10), Limits { max_lanes: 1 }, wishes)
   expect report.why_not(ultra_hd) == :computer_links(none, 1)
 }

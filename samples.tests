@@ -1,9 +1,10 @@
-// Projectors, modes and hardware that several files' tests share.
+// Modes, projectors, wishes, cables and hardware that several files' tests share.
 
 import ./capabilities { Abilities, mode_entries }
 import ./connector { Connector, ConnectorId }
 import ./modes { Depth, Mode, Timing }
-import ./simulator { Cable, Hall, Projector }
+import ./simulator { Cable, Hall, Projector, Window }
+import ./wishes { Resolution, Shape }
 
 pub const deep_ultra_hd = Mode { width: 3840, height: 2160, refresh: 6000, depth: 10 }
 pub const ultra_hd = Mode { width: 3840, height: 2160, refresh: 6000 }
@@ -42,9 +43,29 @@ pub const aging = Abilities {
   modes: mode_entries([xga, wxga]),
 }
 
-// This is always hall 1, so a driver takes any two of these for the same one.
-pub fn hall_with(abilities: Abilities, cable: Cable, seed: u64 = 0) -> Hall {
-  var hall = Hall(ConnectorId(1), cable, seed)
+// It has the id and the links of `modern`, `lecture` and `versatile`, but none of their modes. So
+// it trains just as they do, and only its block or the plug gives it away.
+pub const twin = Abilities { ..modern, modes: mode_entries([wxga]) }
+
+pub const wide = Shape { width: 16, height: 9 }
+pub const boxy = Shape { width: 4, height: 3 }
+pub const full_hd_size = Resolution { width: 1920, height: 1080 }
+
+// A lane that locks at just this strength.
+pub fn only(strength: Int) -> Window { Window { weakest: strength, strongest: strength } }
+
+// A lane that's too weak below this strength, and too strong from there on.
+pub fn turning_at(strength: Int) -> Window { Window { weakest: strength, strongest: strength - 1 } }
+
+// A quiet cable whose lanes have these windows at every rate.
+pub fn cable_of(windows: [Window; 4]) -> Cable { Cable { windows: [windows; 4] } }
+
+// A cable that damages every block beyond repair.
+pub fn scrambling(meters: u8) -> Cable { Cable { ..Cable(meters), bit_errors: 0.5 } }
+
+// Every such hall has the same plug count, so a driver can only tell two apart by their ids.
+pub fn hall_with(abilities: Abilities, cable: Cable, seed: u64 = 0, id: u64 = 1) -> Hall {
+  var hall = Hall(ConnectorId(id), cable, seed)
   hall.plug_in(Projector(abilities))
   hall
 }

@@ -1,12 +1,8 @@
 import ./connector { Signals }
-import ./samples { hall_with, modern }
+import ./samples { cable_of, hall_with, modern, only, turning_at }
 import ./simulator { Cable, Window }
 
 with Connector = hall_with(modern, Cable(10))
-
-fn cable_of(windows: [Window; max_lanes]) -> Cable { Cable { windows: [windows; 4] } }
-
-fn only(strength: Int) -> Window { Window { weakest: strength, strongest: strength } }
 
 test "each lane gets its own strength" {
   Connector.cable = cable_of([only(0), only(15), only(7), only(4)])
@@ -39,12 +35,12 @@ test "a fault names the lane and what's wrong with it" {
   expect train(:high_x4, none).fault == :too_weak(1)
   Connector.cable = cable_of([only(5), only(5), only(-1), only(5)])
   expect train(:high_x4, none).fault == :too_strong(2)
-  Connector.cable = cable_of([only(5), only(5), only(5), Window { weakest: 9, strongest: 8 }])
+  Connector.cable = cable_of([only(5), only(5), only(5), turning_at(9)])
   expect train(:high_x4, none).fault == :no_window(3)
 }
 
 test "of two bad lanes, the one that first runs out of strengths twice is named" {
-  Connector.cable = cable_of([Window { weakest: 8, strongest: 7 }, only(16), only(5), only(5)])
+  Connector.cable = cable_of([turning_at(8), only(16), only(5), only(5)])
   expect train(:high_x4, none).fault == :no_window(0)
 
   // It's named the next time too, since the other's search is left where it was then.
@@ -151,7 +147,7 @@ test "after one wrong answer, a bad lane still gets its own fault, from any reme
   signal = each(Signal.too_weak, Signal.too_strong)
   for weakest in 0..=16 {
     var windows = [only(9); max_lanes]
-    windows[bad] = Window { weakest, strongest: weakest - 1 }
+    windows[bad] = turning_at(weakest)
     fault: Fault = match weakest {
       0 => :too_strong(bad)
       16 => :too_weak(bad)

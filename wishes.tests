@@ -1,9 +1,7 @@
 import ./samples {
-  film_ultra_hd, full_hd, hd, slow_ultra_hd, ultra_hd, vga, video_full_hd, wuxga, xga,
+  film_ultra_hd, full_hd, full_hd_size, hd, slow_ultra_hd, ultra_hd, vga, video_full_hd, wide,
+  wuxga, xga,
 }
-
-const wide = Shape { width: 16, height: 9 }
-const full_hd_size = Resolution { width: 1920, height: 1080 }
 
 fn meets(mode: Mode, wishes: Wishes) -> Bool { wishes.missed_by(mode).is_empty() }
 
