@@ -3,6 +3,7 @@
 import ./capabilities { Abilities, encode }
 import ./connector { Connector }
 import ./handshake { Connection, Driver }
+import ./hardware { Calls, calls_since, calls_so_far }
 import ./limits { Limits }
 import ./report { Report }
 import ./samples {
@@ -24,18 +25,15 @@ fn reconnect(edit driver: Driver) -> Connection {
   driver.poll() else panic("the picture was left alone")
 }
 
-fn reads_and_probes() -> (Int, Int) {
-  (Connector.read_block.calls.size, Connector.probe.calls.size)
-}
-
 test "a scrambled block doesn't cost the picture" {
   var driver = lecturing()
-  (reads, probes) = reads_and_probes()
-  start = Connector.elapsed
+  start = calls_so_far()
+  elapsed = Connector.elapsed
 
   Connector.cable = scrambling(10)
   connection = driver.connect()
-  expect reads_and_probes() == (reads + 15, probes + 1) and Connector.elapsed - start == 65ms
+  expect calls_since(start) == Calls { reads: 15, probes: 1, blanks: 1 }
+  expect Connector.elapsed - elapsed == 65ms
   expect connection.mode == ultra_hd and connection.link == :ultra_x4
   expect Connector.screen() == :picture(ultra_hd)
 
@@ -90,10 +88,10 @@ test "finding no link gives the usual report, and the earlier block is kept" {
 
 test "a projector that answers no read gets no picture, and one damaged answer is enough" {
   var driver = lecturing()
-  (reads, probes) = reads_and_probes()
+  start = calls_so_far()
   Connector.cable.lost_answers = 1.0
   expect driver.connect() fails :silent
-  expect reads_and_probes() == (reads + 15, probes)
+  expect calls_since(start) == Calls { reads: 15, blanks: 1 }
 
   Connector.cable = scrambling(10)
   for _ in 0..14 { Connector.read_block.answer_next(none) }
@@ -104,7 +102,7 @@ test "a new driver has no earlier block" {
   Connector.cable = scrambling(10)
   var driver = Driver()
   expect driver.connect() fails :bad_block(:checksum)
-  expect reads_and_probes() == (15, 0)
+  expect calls_so_far() == Calls { reads: 15, blanks: 1 }
 }
 
 test "nor has one whose block was read, but gave no picture" {
@@ -148,11 +146,11 @@ test "an intact block counts even if it gives no picture, but doesn't displace t
 
 test "once the plug has been pulled, the earlier block is never used" {
   var driver = lecturing()
-  probes = Connector.probe.calls.size
+  start = calls_so_far()
   Connector.cable = scrambling(10)
   Connector.plug_in(Projector(each(aging, twin, versatile)))
   for _ in 0..2 { expect driver.poll() fails :bad_block(:checksum) }
-  expect Connector.probe.calls.size == probes and Connector.screen() == :dark
+  expect calls_since(start).probes == 0 and Connector.screen() == :dark
 }
 
 test "nor does a swap at any moment of a scrambled handshake pass it on" {

@@ -1,11 +1,11 @@
 import ./capabilities { Abilities, Block, mode_entries }
 import ./connector { Signal, Signals, Strengths }
+import ./hardware { Calls, Glitch, Switcher, calls_since, calls_so_far }
 import ./modes { Depth }
 import ./report { Rejection }
 import ./samples {
-  Switcher, aging, video_full_hd, wuxga, xga, film_ultra_hd, versatile, deep_ultra_hd, full_hd,
-  hall_with, hd, lecture, modern, slow_ultra_hd, ultra_hd, vga, wxga, boxy, cable_of, only, twin,
-  wide,
+  aging, video_full_hd, wuxga, xga, film_ultra_hd, versatile, deep_ultra_hd, full_hd, hall_with, hd,
+  lecture, modern, slow_ultra_hd, ultra_hd, vga, wxga, boxy, cable_of, only, twin, wide,
 }
 import ./simulator { Cable, Hall, Projector }
 import ./wishes { Resolution, Shape }
@@ -198,11 +198,9 @@ test "a replacement gets its own mode at the next poll, even if the lanes stay l
   with Connector = edit hall, Connector = edit switcher {
     expect driver.poll()?.mode == wxga
 
-    before =
-      (Connector.read_block.calls.size, Connector.probe.calls.size, Connector.blank.calls.size)
+    start = calls_so_far()
     expect driver.poll() is none
-    expect (Connector.read_block.calls.size, Connector.probe.calls.size, Connector.blank.calls.size)
-      == before
+    expect calls_since(start) == Calls {}
   }
 
   expect hall.screen() == :picture(wxga)
@@ -343,27 +341,14 @@ test "one wrong answer doesn't cost a link whose remembered strength is at eithe
   expect driver.connect().link == :ultra_x4
 }
 
-// Reports lane 0 as too weak in these probes, which are counted from 1.
-type Dropouts { in_probes: List<Int>, probes: Int = 0 }
-
-Dropouts is Connector {
-  forward plug, read_block, show, blank, is_locked
-
-  fn probe(edit self, link: Link, strengths: Strengths) -> Signals? {
-    @probes += 1
-    var signals = try Connector.probe(link, strengths)
-    if @in_probes.has(@probes) { signals[0] = :too_weak }
-    signals
-  }
-}
-
 test "a lane that has locked isn't blamed for two dropouts, and doesn't cost the picture" {
   // Lane 0 locks in the first probe, and then has to wait for the others.
   Connector.cable = cable_of([only(7), only(15), only(15), only(15)])
   Connector.plug_in(Projector(Abilities { ..modern, rate: :high }))
 
   var driver = Driver()
-  connection = with Connector = Dropouts { in_probes: [2, 7] } { driver.connect() }
+  dropouts = Glitch { signal: :too_weak, lanes: [0], in_probes: [1, 6] }
+  connection = with Connector = take dropouts { driver.connect() }
   expect connection.report.rejections() == []
   expect Connector.screen() == :picture(deep_ultra_hd)
 }
@@ -374,7 +359,8 @@ test "six dropouts don't cost the picture when a longer cable is remembered"
   expect driver.connect().mode == full_hd
 
   Connector.cable = Cable(10)
-  connection = with Connector = Dropouts { in_probes: [1, 2, 3, 4, 5, 6] } { driver.connect() }
+  dropouts = Glitch { signal: :too_weak, lanes: [0], in_probes: [0, 1, 2, 3, 4, 5] }
+  connection = with Connector = take dropouts { driver.connect() }
   expect connection.mode == ultra_hd and connection.report.rejections() == []
 }
 
@@ -411,12 +397,12 @@ test "limits that leave no mode give a report, no probe and a dark screen"
     with Connector = hall_with(versatile, Cable(10)) {
   var driver = Driver()
   _ = driver.connect()
-  probes = Connector.probe.calls.size
+  start = calls_so_far()
 
   driver.limits.max_pixel_clock_khz = 50_000
   report = driver.connect().report catch :no_link(report) { report }
   expect report.chosen is none and Connector.screen() == :dark
-  expect Connector.probe.calls.size == probes
+  expect calls_since(start).probes == 0
   expect report.rejections().size == 6
   expect report.rejections().all(rejection => rejection.reason == :computer_pixel_clock(50_000))
 }
@@ -482,12 +468,12 @@ test "a poll follows the limits as they're set and cleared"
   var driver = Driver()
   first = driver.connect()
   expect first.mode == ultra_hd and first.link == :ultra_x4
-  probes = Connector.probe.calls.size
+  start = calls_so_far()
 
   driver.limits = Limits { max_rate: :high, max_lanes: 2 }
   limited = driver.poll() else panic("the picture was left alone")
   expect limited.mode == slow_ultra_hd and limited.link == :high_x2
-  expect Connector.probe.calls[probes..].all(call => call.args.link == :high_x2)
+  expect Connector.probe.calls[start.probes..].all(call => call.args.link == :high_x2)
   expect limited.report.rejections()
     == [Rejection { mode: ultra_hd, reason: :computer_links(:high, 2) }]
 
@@ -505,12 +491,11 @@ test "a wish waits for the next poll, and one that's taken back disturbs nothing
   expect first.report.rejections() == [] and first.missed_wishes() == []
   expect driver.poll()?.mode == xga
 
-  before = (Connector.read_block.calls.size, Connector.probe.calls.size, Connector.blank.calls.size)
+  start = calls_so_far()
   driver.wishes.shape = wide
   driver.wishes.shape = boxy
   expect driver.poll() is none
-  expect (Connector.read_block.calls.size, Connector.probe.calls.size, Connector.blank.calls.size)
-    == before
+  expect calls_since(start) == Calls {}
 }
 
 test "a wish stays for the next projector" with Connector = hall_with(versatile, Cable(10)) {

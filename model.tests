@@ -5,11 +5,12 @@ import random
 import ./capabilities { Abilities, mode_entries }
 import ./connector { Connector, ConnectorId, Plug }
 import ./handshake { Driver }
+import ./hardware { Calls, Switcher, calls_since, calls_so_far }
 import ./limits { Limits }
 import ./links { Rate }
 import ./modes { Mode }
 import ./report { Reason }
-import ./samples { Switcher, modern }
+import ./samples { modern }
 import ./simulator { Cable, Hall, Projector, Screen, Window }
 import ./wishes { Resolution, Shape, Wish, Wishes }
 
@@ -165,7 +166,7 @@ fn check_handshake(
 ) {
   limits = driver.limits
   wishes = driver.wishes
-  earlier_probes = Connector.probe.calls.size
+  start = calls_so_far()
   (report, missed) = with Connector = edit hall {
     {
       connection = driver.connect()
@@ -180,7 +181,7 @@ fn check_handshake(
   expect report.rests_on_earlier_block == is_scrambled
   if is_scrambled { expect report.reads == 15 and not report.is_repaired }
 
-  for call in Connector.probe.calls[earlier_probes..] {
+  for call in Connector.probe.calls[start.probes..] {
     expect Int(call.args.link.rate) <= Int(limits.max_rate else Rate.ultra)
     expect call.args.link.lanes <= (limits.max_lanes else 4)
   }
@@ -363,11 +364,6 @@ type Event =
   | limit
   | poll
 
-// The calls that hold up or interrupt a picture.
-fn disturbances() -> Int {
-  Connector.read_block.calls.size + Connector.probe.calls.size + Connector.blank.calls.size
-}
-
 test "behind a switcher, a poll connects exactly when the picture can't be trusted" (
   seed: u64,
   events: List<Event>,
@@ -411,7 +407,7 @@ test "behind a switcher, a poll connects exactly when the picture can't be trust
         }
       }
       :poll => {
-        before = disturbances()
+        start = calls_so_far()
         asked = (driver.limits, driver.wishes)
         is_current = was_trusted and asked == chosen_under
         chosen_under = asked
@@ -421,7 +417,7 @@ test "behind a switcher, a poll connects exactly when the picture can't be trust
 
         best = if is_plugged { best_picture(abilities, hall.cable, asked.0, asked.1) } else { none }
         expect switcher.sent == best.map(mode => mode.timing())
-        expect is_left_alone == is_current and (disturbances() == before) == is_current
+        expect is_left_alone == is_current and (calls_since(start) == Calls {}) == is_current
         is_trusted = best is not none
       }
     }

@@ -3,6 +3,7 @@
 import ./capabilities { Abilities, mode_entries }
 import ./connector { Connector }
 import ./handshake { Driver }
+import ./hardware { Calls, calls_since, calls_so_far }
 import ./samples { aging, hall_with, lecture, ultra_hd, xga }
 import ./simulator { Cable }
 
@@ -16,12 +17,11 @@ fn from_first_hall() -> Driver {
 test "a second hall whose block can't be read doesn't get the first projector's mode" {
   small = Abilities { ..aging, id: each(aging.id, lecture.id), modes: mode_entries([xga]) }
   var driver = from_first_hall(), hall = hall_with(small, Cable(10), id: 2)
-  reads = Connector.read_block.calls.size
-  probes = Connector.probe.calls.size
+  start = calls_so_far()
 
   hall.cable.bit_errors = 0.5
   with Connector = edit hall { expect driver.poll() fails :bad_block(:checksum) }
-  expect Connector.read_block.calls.size == reads + 15 and Connector.probe.calls.size == probes
+  expect calls_since(start) == Calls { reads: 15, blanks: 1 }
   expect hall.screen() == :dark
 
   hall.cable.bit_errors = 0.0

@@ -1,8 +1,8 @@
-// Modes, projectors, wishes, cables and hardware that several files' tests share.
+// Modes, projectors, wishes, cables and halls that several files' tests share.
 
 import ./capabilities { Abilities, mode_entries }
-import ./connector { Connector, ConnectorId }
-import ./modes { Depth, Mode, Timing }
+import ./connector { ConnectorId }
+import ./modes { Mode }
 import ./simulator { Cable, Hall, Projector, Window }
 import ./wishes { Resolution, Shape }
 
@@ -68,23 +68,4 @@ pub fn hall_with(abilities: Abilities, cable: Cable, seed: u64 = 0, id: u64 = 1)
   var hall = Hall(ConnectorId(id), cable, seed)
   hall.plug_in(Projector(abilities))
   hall
-}
-
-// Hardware that keeps sending, and stays locked, when the plug changes.
-pub data Switcher { sent: Timing? = none, has_lock: Bool = false }
-
-pub Switcher is Connector {
-  forward plug, read_block, probe
-
-  fn show(edit self, timing: Timing, depth: Depth) {
-    self = Switcher { sent: timing, has_lock: true }
-    Connector.show(timing, depth)
-  }
-
-  fn blank(edit self) {
-    self = Switcher {}
-    Connector.blank()
-  }
-
-  fn is_locked(self) -> Bool { @has_lock }
 }

@@ -1,4 +1,4 @@
-import ./connector { Signals }
+import ./hardware { Glitch }
 import ./samples { cable_of, hall_with, modern, only, turning_at }
 import ./simulator { Cable, Window }
 
@@ -63,24 +63,12 @@ test "a failure is confirmed quickly from where it ended" {
   expect first.probes == 12 and again.probes == 8 and again.fault == first.fault
 }
 
-// Gives one wrong answer, and passes on the others.
-type Glitch { answers_before: Int, signal: Signal }
-
-Glitch is Connector {
-  forward plug, read_block, show, blank, is_locked
-
-  fn probe(edit self, link: Link, strengths: Strengths) -> Signals? {
-    @answers_before -= 1
-    if @answers_before == -1 { [@signal; max_lanes] } else { Connector.probe(link, strengths) }
-  }
-}
-
 test "one wrong answer never costs the link" {
   for strength in 0..=max_strength {
     Connector.cable = cable_of([only(strength), only(max_strength - strength), only(7), only(0)])
-    for answers_before in 0..6 {
+    for at in 0..6 {
       for signal in [Signal.too_weak, Signal.too_strong] {
-        with Connector = Glitch { answers_before, signal } {
+        with Connector = Glitch { signal, lanes: [0, 1, 2, 3], in_probes: [at] } {
           expect train(:high_x4, none).fault is none
         }
       }
@@ -88,31 +76,11 @@ test "one wrong answer never costs the link" {
   }
 }
 
-// Answers truly for these windows, apart from one lane in one probe.
-type LaneGlitch { windows: [Window; max_lanes], lane: Lane, answers_before: Int, signal: Signal }
-
-LaneGlitch is Connector {
-  forward plug, read_block, show, blank, is_locked
-
-  fn probe(edit self, _link: Link, strengths: Strengths) -> Signals? {
-    var signals = [Signal.locked; max_lanes]
-    for lane, window in @windows {
-      if strengths[lane] < window.weakest { signals[lane] = :too_weak }
-      if strengths[lane] > window.strongest { signals[lane] = :too_strong }
-    }
-
-    if @answers_before == 0 { signals[@lane] = @signal }
-    @answers_before -= 1
-    signals
-  }
-}
-
-// The other lanes take as long as a lane can, so the wrong answer may come after this one locks.
+// The other lanes start from 0, or from the middle if this one has no start.
 fn survives_glitch(lane: Lane, window: Window, start: Strength?, at: Int, signal: Signal) -> Bool {
-  var windows = [only(max_strength); max_lanes], hint: Strengths = [0; max_lanes]
-  windows[lane] = window
+  var hint: Strengths = [0; max_lanes]
   hint[lane] = start else 0
-  trial = with Connector = LaneGlitch { windows, lane, answers_before: at, signal } {
+  trial = with Connector = Glitch { signal, lanes: [lane], in_probes: [at] } {
     train(:high_x4, if start is none { none } else { hint })
   }
 
@@ -126,15 +94,13 @@ test "one lane's wrong answer never costs the link, for any window and any remem
   signal = each(Signal.all)
   for weakest in 0..=max_strength {
     for strongest in weakest..=max_strength {
+      // The other lanes take as long as a lane can, so the wrong answer may come after this locks.
+      var windows = [only(max_strength); max_lanes]
+      windows[lane] = Window { weakest, strongest }
+      Connector.cable = cable_of(windows)
       for start in -1..=max_strength {
         for at in 0..6 {
-          expect survives_glitch(
-            lane,
-            Window { weakest, strongest },
-            Strength.of(start),
-            at,
-            signal,
-          )
+          expect survives_glitch(lane, windows[lane], Strength.of(start), at, signal)
         }
       }
     }
@@ -148,6 +114,7 @@ test "after one wrong answer, a bad lane still gets its own fault, from any reme
   for weakest in 0..=16 {
     var windows = [only(9); max_lanes]
     windows[bad] = turning_at(weakest)
+    Connector.cable = cable_of(windows)
     fault: Fault = match weakest {
       0 => :too_strong(bad)
       16 => :too_weak(bad)
@@ -155,8 +122,8 @@ test "after one wrong answer, a bad lane still gets its own fault, from any reme
     }
 
     for start in -1..=max_strength {
-      for answers_before in 0..20 {
-        with Connector = LaneGlitch { windows, lane: wrong, answers_before, signal } {
+      for at in 0..20 {
+        with Connector = Glitch { signal, lanes: [wrong], in_probes: [at] } {
           expect train(:high_x4, if start < 0 { none } else { [start; max_lanes] }).fault == fault
         }
       }
