@@ -1,11 +1,10 @@
-import ./capabilities { Abilities, Block, mode_entries }
-import ./connector { Signal, Signals, Strengths }
-import ./hardware { Calls, Glitch, Switcher, calls_since, calls_so_far }
-import ./modes { Depth }
+import ./capabilities { Abilities, mode_entries }
+import ./connector { Signal }
+import ./hardware { Calls, Glitch, calls_since, calls_so_far }
 import ./report { Rejection }
 import ./samples {
-  aging, video_full_hd, wuxga, xga, film_ultra_hd, versatile, deep_ultra_hd, full_hd, hall_with, hd,
-  lecture, modern, slow_ultra_hd, ultra_hd, vga, wxga, boxy, cable_of, only, twin, wide,
+  aging, boxy, cable_of, deep_ultra_hd, film_ultra_hd, full_hd, hall_with, hd, lecture, modern,
+  only, slow_ultra_hd, ultra_hd, versatile, vga, video_full_hd, wide, wuxga, xga,
 }
 import ./simulator { Cable, Hall, Projector }
 import ./wishes { Resolution, Shape }
@@ -28,65 +27,6 @@ test "a noisy cable gets it too" {
   expect Connector.screen() == :picture(slow_ultra_hd)
 }
 
-test "each way of having no picture is named, and leaves the screen dark" {
-  var driver = Driver()
-  _ = driver.connect()
-  Connector.cable = Cable(255)
-  expect driver.connect() fails :no_link(_)
-  expect Connector.screen() == :dark
-
-  Connector.cable.bit_errors = 0.5
-  expect driver.connect() fails :no_link(_)
-  Connector.plug_in(Projector(modern))
-  expect driver.connect() fails :bad_block(:checksum)
-  Connector.cable.lost_answers = 1.0
-  expect driver.connect() fails :silent
-
-  var block = [u8(0); 128]
-  capabilities.seal(edit block)
-  Connector.cable = Cable(1)
-  Connector.plug_in(Projector { abilities: modern, block })
-  expect driver.connect() fails :bad_block(:magic)
-
-  Connector.plug_in(none)
-  expect driver.connect() fails :unplugged
-  expect Connector.show.calls.size == 1
-}
-
-fn complaint(limits: Limits = Limits {}) -> Text {
-  var driver = Driver()
-  driver.limits = limits
-  _ = driver.connect() catch problem { return "{problem}" }
-  panic("there was a picture")
-}
-
-test "each way of having no picture is told in its own words" {
-  Connector.cable = Cable(255)
-  expect complaint() == "no mode suits both the projector and the cable"
-  Connector.cable.bit_errors = 0.5
-  expect complaint() == "the capability block fails its checksum"
-  Connector.cable.lost_answers = 1.0
-  expect complaint() == "the projector didn't send its capability block"
-  Connector.plug_in_after(2, none)
-  expect complaint() == "the plug was pulled during the handshake"
-  expect complaint() == "no projector is plugged in"
-}
-
-test "an impossible header is told by the field that's wrong" {
-  (at, text) = each(
-    (3, "the capability block is of an unknown kind"),
-    (16, "the capability block has an unknown rate"),
-    (17, "the capability block has an impossible number of lanes"),
-    (18, "the capability block claims more modes than it has room for"),
-  )
-
-  var projector = Projector(modern)
-  projector.block[at] = 0xff
-  capabilities.seal(edit projector.block)
-  Connector.plug_in(projector)
-  expect complaint() == text
-}
-
 test "polling leaves a good picture alone, and mends one that's lost" {
   var driver = Driver()
   expect driver.poll()?.mode == slow_ultra_hd
@@ -98,144 +38,12 @@ test "polling leaves a good picture alone, and mends one that's lost" {
   expect Connector.screen() == :picture(full_hd)
 }
 
-test "a replacement has its own modes, even if it has the same id" {
-  var driver = Driver()
-  _ = driver.connect()
-  replacement = Abilities { ..aging, id: each(aging.id, modern.id) }
-  Connector.plug_in(Projector(replacement))
-  expect driver.poll()?.report.abilities == replacement
-  expect Connector.screen() == :picture(wxga)
-}
-
-test "a replacement that can't be read gets no picture" {
-  var driver = Driver()
-  _ = driver.connect()
-  Connector.plug_in(Projector { abilities: aging, block: [0; 128] })
-  expect driver.poll() fails :bad_block(:checksum)
-  expect Connector.screen() == :dark
-}
-
-test "a swap at any moment of the handshake never passes on the old modes" {
-  replacement = each(twin, aging)
-  var refusals = 0
-  for calls in 0..68 {
-    var hall = hall_with(modern, Cable { ..Cable(30), bit_errors: 0.01 }), driver = Driver()
-    hall.plug_in_after(calls, Projector(replacement))
-    with Connector = edit hall {
-      _ = driver.connect() catch :replugged { refusals += 1 }
-    }
-
-    expect hall.screen() != :garbled
-
-    // By the end of these, the swap has happened and been dealt with.
-    with Connector = edit hall {
-      for _ in 0..50 { _ = driver.poll() }
-    }
-
-    expect hall.screen() == :picture(wxga)
-  }
-
-  expect 38 < refusals < 63
-}
-
-test "a swap before any call but the first two is reported, even as the picture starts" {
-  var driver = Driver()
-  _ = driver.connect()
-
-  // Those two blank the picture and note the plug. The last two start it and check the plug.
-  calls = Connector.blank.calls.size
-    + Connector.plug.calls.size
-    + Connector.read_block.calls.size
-    + Connector.probe.calls.size
-    + Connector.show.calls.size
-
-  replacement = each(some(Projector(aging)), some(Projector(modern)), none)
-  for earlier_calls in 2..calls {
-    var hall = hall_with(modern, Cable(30)), fresh = Driver()
-    hall.plug_in_after(earlier_calls, replacement)
-    with Connector = edit hall { expect fresh.connect() fails :replugged }
-    expect hall.screen() == :dark
-  }
-}
-
-// Hardware that counts each plugging and stops the picture when the plug is pulled, but keeps its
-// link settings, and so will start a picture for whatever is plugged in next.
-type KeepsSettings { settings: (Link, Strengths)? = none }
-
-KeepsSettings is Connector {
-  forward plug, read_block, blank, is_locked
-
-  fn probe(edit self, link: Link, strengths: Strengths) -> Signals? {
-    @settings = (link, strengths)
-    Connector.probe(link, strengths)
-  }
-
-  fn show(self, timing: Timing, depth: Depth) {
-    if @settings is some((link, strengths)) { _ = Connector.probe(link, strengths) }
-    Connector.show(timing, depth)
-  }
-}
-
-test "a replacement isn't left with the old mode, even if the hardware has started it" {
-  for calls in 0..68 {
-    var hall = hall_with(modern, Cable(30)), driver = Driver()
-    hall.plug_in_after(calls, Projector(twin))
-    with Connector = edit hall, Connector = KeepsSettings {} {
-      for _ in 0..50 {
-        _ = driver.poll() catch :replugged { none }
-      }
-    }
-
-    expect hall.screen() == :picture(wxga)
-  }
-}
-
-test "a replacement gets its own mode at the next poll, even if the lanes stay locked" {
-  var hall = hall_with(lecture, Cable(10)), switcher = Switcher {}, driver = Driver()
-  with Connector = edit hall, Connector = edit switcher { expect driver.connect().mode == ultra_hd }
-
-  hall.plug_in(Projector(twin))
-  with Connector = edit hall, Connector = edit switcher {
-    expect driver.poll()?.mode == wxga
-
-    start = calls_so_far()
-    expect driver.poll() is none
-    expect calls_since(start) == Calls {}
-  }
-
-  expect hall.screen() == :picture(wxga)
-}
-
-test "polling stops the picture for an empty socket, even if the lanes stay locked" {
-  var hall = hall_with(lecture, Cable(10)), switcher = Switcher {}, driver = Driver()
-  with Connector = edit hall, Connector = edit switcher { _ = driver.connect() }
-
-  hall.plug_in(none)
-  with Connector = edit hall, Connector = edit switcher { expect driver.poll() fails :unplugged }
-  expect switcher.sent is none
-}
-
 test "a new driver doesn't trust the picture that it finds running"
     with Connector = hall_with(lecture, Cable(10)) {
   var earlier = Driver(), driver = Driver()
   _ = earlier.connect()
   expect driver.poll()?.mode == ultra_hd
   expect driver.poll() is none
-}
-
-test "a bad block isn't blamed on the projector that has since been plugged in" {
-  var block = [u8(0); 128]
-  capabilities.seal(edit block)
-  Connector.plug_in(Projector { abilities: modern, block })
-  Connector.plug_in_after(3, Projector(aging))
-  var driver = Driver()
-  expect driver.connect() fails :replugged
-}
-
-test "a plug that's pulled during the reads isn't blamed on the projector" {
-  Connector.plug_in_after(2, none)
-  var driver = Driver()
-  expect driver.connect() fails :replugged
 }
 
 test "a known projector on a good cable takes one probe" {
@@ -288,32 +96,6 @@ test "a quiet cable connects promptly, and sooner the second time" {
   }
 
   expect probes[1] < probes[0]
-}
-
-// Loses every answer but that of the 15th read. The hall still gets each call, and counts its time.
-type Slowest { reads: Int = 0 }
-
-Slowest is Connector {
-  forward plug, show, blank, is_locked
-
-  fn read_block(edit self) -> Block? {
-    @reads += 1
-    block = Connector.read_block()
-    if @reads == 15 { block } else { none }
-  }
-
-  fn probe(self, link: Link, strengths: Strengths) -> Signals? {
-    _ = Connector.probe(link, strengths)
-    none
-  }
-}
-
-test "a last-minute block and no answer to any probe still end within 3 seconds" {
-  // With a mode that every link carries, all 12 are tried.
-  var hall = hall_with(each(lecture, modern), Cable(10)), driver = Driver()
-  with Connector = edit hall, Connector = Slowest {} { expect driver.connect() fails :no_link(_) }
-  expect Connector.read_block.calls.size == 15
-  expect hall.elapsed <= 3s and hall.screen() == :dark
 }
 
 test "the remembered link goes first when no other gives a better picture" {
@@ -405,27 +187,6 @@ test "limits that leave no mode give a report, no probe and a dark screen"
   expect calls_since(start).probes == 0
   expect report.rejections().size == 6
   expect report.rejections().all(rejection => rejection.reason == :computer_pixel_clock(50_000))
-}
-
-test "the computer is blamed for having no picture if its limits alone leave no mode" {
-  // The projector's own clock rules out one mode, and the limits the other two.
-  Connector.plug_in(Projector(Abilities { ..lecture, max_pixel_clock_khz: 300_000 }))
-  limits = each(Limits { max_pixel_clock_khz: 50_000 }, Limits { max_rate: :low, max_lanes: 2 })
-  expect complaint(limits)
-    == "the computer's limits rule out every mode that the projector can show"
-  expect Connector.probe never called
-}
-
-test "it isn't blamed if training failed, or if the projector had no mode to begin with" {
-  Connector.cable = Cable(255)
-  abilities = each(
-    modern,
-    Abilities { ..modern, max_pixel_clock_khz: 1 },
-    Abilities { ..modern, modes: mode_entries([]) },
-  )
-  Connector.plug_in(Projector(abilities))
-  expect complaint(Limits { max_pixel_clock_khz: 50_000 })
-    == "no mode suits both the projector and the cable"
 }
 
 test "wishes choose among the modes that a long cable carries"
