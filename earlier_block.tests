@@ -5,7 +5,6 @@ import ./connector { Connector }
 import ./handshake { Connection, Driver }
 import ./hardware { Calls, calls_since, calls_so_far }
 import ./limits { Limits }
-import ./report { Report }
 import ./samples {
   aging, boxy, hall_with, scrambling, slow_ultra_hd, twin, ultra_hd, versatile, wxga, xga,
 }

@@ -1,16 +1,63 @@
-// Counts the handshakes that miss the best mode when one answer in ten drops out.
+// Whether a handshake still gets the best mode when answers are damaged, lost or wrong.
 
-import ./connector { Connector }
+import ./capabilities { Abilities }
+import ./connector { Connector, Signal }
 import ./fallback { train_best_link }
 import ./handshake { Driver }
+import ./hardware { Glitch }
 import ./limits { Limits }
+import ./links
 import ./memory { Hints }
 import ./modes { Mode }
-import ./samples { hall_with, lecture, slow_ultra_hd, ultra_hd }
-import ./simulator { Cable }
+import ./samples {
+  cable_of, deep_ultra_hd, full_hd, hall_with, lecture, modern, only, slow_ultra_hd, ultra_hd,
+}
+import ./simulator { Cable, Projector }
 import ./wishes { Wishes }
-import ./links
 
+with Connector = hall_with(modern, Cable(30))
+
+test "flipped bits and lost answers don't cost a long cable its picture" {
+  Connector.cable = Cable { ..Cable(30), bit_errors: 0.02, lost_answers: 0.2 }
+  var driver = Driver()
+  report = driver.connect().report
+  expect report.is_repaired and report.reads == Connector.read_block.calls.size
+  expect Connector.screen() == :picture(slow_ultra_hd)
+}
+
+test "one wrong answer doesn't cost a link whose remembered strength is at either end" {
+  (strength, wrong) = each((0, Signal.too_strong), (15, Signal.too_weak))
+  Connector.cable = cable_of([only(strength); 4])
+  var driver = Driver()
+  _ = driver.connect()
+  Connector.probe.answer_next([Signal.locked, wrong, :locked, :locked])
+  expect driver.connect().link == :ultra_x4
+}
+
+test "a lane that has locked isn't blamed for two dropouts, and doesn't cost the picture" {
+  // Lane 0 locks in the first probe, and then has to wait for the others.
+  Connector.cable = cable_of([only(7), only(15), only(15), only(15)])
+  Connector.plug_in(Projector(Abilities { ..modern, rate: :high }))
+
+  var driver = Driver()
+  dropouts = Glitch { signal: :too_weak, lanes: [0], in_probes: [1, 6] }
+  connection = with Connector = take dropouts { driver.connect() }
+  expect connection.report.rejections() == []
+  expect Connector.screen() == :picture(deep_ultra_hd)
+}
+
+test "six dropouts don't cost the picture when a longer cable is remembered"
+    with Connector = hall_with(lecture, Cable(70)) {
+  var driver = Driver()
+  expect driver.connect().mode == full_hd
+
+  Connector.cable = Cable(10)
+  dropouts = Glitch { signal: :too_weak, lanes: [0], in_probes: [0, 1, 2, 3, 4, 5] }
+  connection = with Connector = take dropouts { driver.connect() }
+  expect connection.mode == ultra_hd and connection.report.rejections() == []
+}
+
+// One answer in ten drops out.
 fn noisy(meters: u8) -> Cable { Cable { ..Cable(meters), dropouts: 0.1 } }
 
 // Each handshake starts from a copy of this driver.

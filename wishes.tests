@@ -1,7 +1,18 @@
+// How wishes rank the modes, and the handshakes that are made with them.
+
+import ./capabilities { Abilities, mode_entries }
+import ./connector { Connector }
+import ./handshake { Driver }
+import ./hardware { Calls, calls_since, calls_so_far }
+import ./links { Link }
+import ./report { Rejection }
 import ./samples {
-  film_ultra_hd, full_hd, full_hd_size, hd, slow_ultra_hd, ultra_hd, vga, video_full_hd, wide,
-  wuxga, xga,
+  boxy, film_ultra_hd, full_hd, full_hd_size, hall_with, hd, slow_ultra_hd, ultra_hd, versatile,
+  vga, video_full_hd, wide, wuxga, xga,
 }
+import ./simulator { Cable, Projector }
+
+with Connector = hall_with(versatile, Cable(10))
 
 fn meets(mode: Mode, wishes: Wishes) -> Bool { wishes.missed_by(mode).is_empty() }
 
@@ -82,3 +93,64 @@ test "impossible wishes can't be set" { expect Positive.of(each(-1, 0)) is none 
 expect "{Wish.least_refresh_hz(60)}" == "a refresh of at least 60 Hz"
 expect "{Wish.shape(Shape { width: 16, height: 10 })}" == "a shape of 16:10"
 expect "{Wish.largest_size(full_hd_size)}" == "a size of at most 1920x1080"
+
+test "wishes choose among the modes that a long cable carries"
+    with Connector = hall_with(versatile, Cable(70)) {
+  var driver = Driver()
+  expect driver.connect().mode == film_ultra_hd
+  driver.wishes.least_refresh_hz = 60
+  expect driver.connect().mode == wuxga
+  driver.wishes.shape = wide
+  connection = driver.connect()
+  expect connection.mode == video_full_hd and connection.missed_wishes() == []
+  expect Connector.screen() == :picture(video_full_hd)
+}
+
+test "wishes that no mode meets still give a picture, and are listed in order" {
+  shape = Shape { width: 21, height: 9 }
+  size = Resolution { width: 800, height: 600 }
+  var driver = Driver()
+  driver.wishes = Wishes { least_refresh_hz: 120, shape, largest_size: size }
+  connection = driver.connect()
+  expect connection.mode == xga
+  expect connection.missed_wishes() == [:least_refresh_hz(120), :shape(shape), :largest_size(size)]
+}
+
+test "the links that give the wished-for mode are trained before the remembered one"
+    with Connector = hall_with(versatile, Cable(70)) {
+  var driver = Driver()
+  expect driver.connect().link == :low_x4
+
+  // That link would give 4K at 24 Hz again, or with this wish, 1920x1200.
+  Connector.cable = Cable(10)
+  driver.wishes.least_refresh_hz = 60
+  connection = driver.connect()
+  expect connection.mode == ultra_hd and connection.report.trials[Int(Link.low_x4)] is none
+}
+
+test "a wish waits for the next poll, and one that's taken back disturbs nothing" {
+  var driver = Driver()
+  first = driver.connect()
+  driver.wishes.shape = boxy
+  expect Connector.screen() == :picture(ultra_hd)
+  expect first.report.rejections() == [] and first.missed_wishes() == []
+  expect driver.poll()?.mode == xga
+
+  start = calls_so_far()
+  driver.wishes.shape = wide
+  driver.wishes.shape = boxy
+  expect driver.poll() is none
+  expect calls_since(start) == Calls {}
+}
+
+test "a wish stays for the next projector" {
+  var driver = Driver()
+  driver.wishes.shape = boxy
+  _ = driver.connect()
+
+  svga = Mode { width: 800, height: 600, refresh: 6000 }
+  Connector.plug_in(Projector(Abilities { ..versatile, id: 3, modes: mode_entries([hd, svga]) }))
+  connection = driver.poll() else panic("the picture was left alone")
+  expect connection.mode == svga and driver.wishes == Wishes { shape: boxy }
+  expect connection.report.rejections() == [Rejection { mode: hd, reason: :wish(:shape(boxy)) }]
+}
