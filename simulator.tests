@@ -1,3 +1,5 @@
+import ./capabilities { mode_entries }
+import ./handshake { Driver }
 import ./samples { aging, full_hd, hall_with, modern, ultra_hd, xga }
 
 test "each lane has its own window" with Connector = hall_with(modern, Cable(10, [0, 0, 2, 30])) {
@@ -46,4 +48,15 @@ test "noise damages the block" with Connector = hall_with(modern, Cable(1)) {
   expect Connector.read_block() == Projector(modern).block
   Connector.cable.bit_errors = 0.05
   expect Connector.read_block() is some(block) and not capabilities.is_intact(block)
+}
+
+test "of two modes with one timing, the screen has the better, however they're listed" {
+  lesser = Mode { width: 64, height: 64, refresh: 65_527, depth: 6 }
+  better = Mode { ..lesser, refresh: 65_528 }
+  expect lesser.timing() == better.timing()
+
+  modes = mode_entries(each([lesser, better], [better, lesser]))
+  var driver = Driver(), hall = hall_with(Abilities { ..modern, modes }, Cable(2))
+  with Connector = edit hall { expect driver.connect().mode == better }
+  expect hall.screen() == :picture(better)
 }
