@@ -3,17 +3,22 @@
 import random
 import ./capabilities { Abilities }
 import ./connector { Connector, ConnectorId, Plug }
-import ./generators { any_abilities, any_cable, any_limits, any_wishes }
+import ./generators { Change, Scene, any_abilities, any_cable, any_limits, any_wishes }
 import ./handshake { Driver }
 import ./hardware { Calls, Switcher, calls_since, calls_so_far }
 import ./limits { Limits }
 import ./links { Rate }
 import ./model { best_picture, carriers, modes_ahead, obstacle, ranked, scores }
+import ./modes { Mode }
 import ./samples { modern }
 import ./simulator { Cable, Hall, Projector, Screen }
 import ./wishes { Wish, Wishes }
 
-// Connects, and compares the probes, the screen and every reason with the model's.
+fn screen_for(chosen: Mode?) -> Screen {
+  if chosen is some(mode) { :picture(mode) } else { :dark }
+}
+
+// Connects, and compares the mode, the probes, the screen and every reason with the model's.
 fn check_handshake(
   edit driver: Driver,
   edit hall: Hall,
@@ -23,12 +28,12 @@ fn check_handshake(
   limits = driver.limits
   wishes = driver.wishes
   start = calls_so_far()
-  (report, missed) = with Connector = edit hall {
+  (chosen, report, missed) = with Connector = edit hall {
     {
       connection = driver.connect()
-      (connection.report, connection.missed_wishes())
+      (some(connection.mode), connection.report, connection.missed_wishes())
     } catch :no_link(report) {
-      (report, List<Wish>())
+      (none, report, List<Wish>())
     }
   }
 
@@ -43,7 +48,7 @@ fn check_handshake(
   }
 
   best = best_picture(abilities, hall.cable, limits, wishes)
-  expect hall.screen() == if best is some(mode) { Screen.picture(mode) } else { Screen.dark }
+  expect chosen == best and hall.screen() == screen_for(best)
   expect (report.chosen is none) == (best_picture(abilities, hall.cable, limits) is none)
 
   chosen_scores = if best is some(mode) { scores(wishes, mode) } else { List<(Wish, Int)>() }
@@ -81,52 +86,49 @@ test "through any wishes and limits, the picture and the reasons are the model's
   }
 }
 
-test "so they are for any values that can be set" (
+test "so they are for any projector that a block can describe, and any values that can be set" (
   abilities: Abilities,
   limits: Limits,
   wishes: Wishes,
   seed: u64,
 ) {
-  var rng = random.new(seed)
-  var driver = Driver()
-  var hall = Hall(ConnectorId(1), any_cable(edit rng), seed)
-  driver.limits = limits
-  driver.wishes = wishes
-  for projector in [abilities, any_abilities(edit rng)] {
-    hall.plug_in(Projector(projector))
-    check_handshake(edit driver, edit hall, projector)
+  // Drawn limits and wishes are seldom all unset, so that's tried each time too.
+  for asked in [(Limits {}, Wishes {}), (limits, wishes)] {
+    var rng = random.new(seed), driver = Driver()
+    var hall = Hall(ConnectorId(1), any_cable(edit rng), seed)
+    (driver.limits, driver.wishes) = asked
+    for projector in [abilities, any_abilities(edit rng)] {
+      hall.plug_in(Projector(projector))
+      check_handshake(edit driver, edit hall, projector)
+    }
   }
 }
 
-type Change = nothing | projector | plug | driver | cable | wishes_and_limits
+// These keep the driver and all that it remembers, and set no wish or limit.
+type HallChange = Change where it is :projector | :plug | :cable
+
+test "so they are through any changes to the hall" (seed: u64, changes: List<HallChange>) {
+  var scene = Scene(seed)
+  for change in changes {
+    scene.apply(change)
+    if change == :cable { scene.apply(:plug) }
+    check_handshake(edit scene.driver, edit scene.hall, scene.abilities)
+  }
+}
+
 type Reads = intact | scrambled | lost
 
 test "a scrambled block costs nothing, if there's been a picture since the last plugging" (
   seed: u64,
   steps: [(Change, Reads); 16],
 ) {
-  var rng = random.new(seed), driver = Driver(), has_had_picture = false
-  var abilities = any_abilities(edit rng), hall = Hall(ConnectorId(1), any_cable(edit rng), seed)
-  hall.plug_in(Projector(abilities))
+  var scene = Scene(seed), has_had_picture = false
   for (change, reads) in steps {
-    match change {
-      :nothing => {}
-      :projector | :plug => {
-        if change == :projector { abilities = any_abilities(edit rng) }
-        hall.plug_in(Projector(abilities))
-        has_had_picture = false
-      }
-      :driver => {
-        driver = Driver()
-        has_had_picture = false
-      }
-      :cable => hall.cable = any_cable(edit rng)
-      :wishes_and_limits => {
-        driver.wishes = any_wishes(edit rng)
-        driver.limits = any_limits(edit rng)
-      }
-    }
+    scene.apply(change)
+    if change is :projector | :plug | :driver { has_had_picture = false }
 
+    edit driver = scene.driver
+    edit hall = scene.hall
     hall.cable.bit_errors = if reads == :scrambled { 0.5 } else { 0.0 }
     hall.cable.lost_answers = if reads == :lost { 1.0 } else { 0.0 }
     if reads == :lost {
@@ -136,7 +138,7 @@ test "a scrambled block costs nothing, if there's been a picture since the last 
       with Connector = edit hall { expect driver.connect() fails :bad_block(:checksum) }
       expect hall.screen() == :dark
     } else {
-      check_handshake(edit driver, edit hall, abilities, is_scrambled: reads == :scrambled)
+      check_handshake(edit driver, edit hall, scene.abilities, is_scrambled: reads == :scrambled)
       if hall.screen() != :dark { has_had_picture = true }
     }
   }
@@ -173,39 +175,11 @@ test "among several halls, a picture and its block only count on the plugging th
     is_known = last_picture_in == visit.hall
     has_block = is_known or not visit.is_scrambled
     best = if has_block { best_picture(projectors[visit.hall], hall.cable) } else { none }
-    expect hall.screen() == if best is some(mode) { Screen.picture(mode) } else { Screen.dark }
+    expect hall.screen() == screen_for(best)
     expect is_left_alone == (is_known and not has_failed_since)
 
     has_failed_since = best is none
     if best is not none { last_picture_in = visit.hall }
-  }
-}
-
-type Step = swap_projector | swap_cable | replug
-
-test "through any changes, the picture is the best that the hall allows" (
-  seed: u64,
-  steps: List<Step>,
-) {
-  var rng = random.new(seed), driver = Driver()
-  var abilities = any_abilities(edit rng), hall = Hall(ConnectorId(1), any_cable(edit rng), seed)
-  for step in steps {
-    match step {
-      :swap_projector => abilities = any_abilities(edit rng)
-      :swap_cable => hall.cable = any_cable(edit rng)
-      :replug => {}
-    }
-
-    hall.plug_in(Projector(abilities))
-    report = with Connector = edit hall {
-      driver.connect().report catch :no_link(report) { report }
-    }
-
-    best = best_picture(abilities, hall.cable)
-    expect hall.screen() == if best is some(mode) { Screen.picture(mode) } else { Screen.dark }
-
-    better = modes_ahead(ranked(abilities), best)
-    expect report.rejections().map(rejection => rejection.mode) == better
   }
 }
 
@@ -278,22 +252,6 @@ test "behind a switcher, a poll connects exactly when the picture can't be trust
       }
     }
   }
-}
-
-test "any projector that a block can describe gets the best picture" (
-  abilities: Abilities,
-  seed: u64,
-) {
-  var rng = random.new(seed)
-  var driver = Driver()
-  var hall = Hall(ConnectorId(1), any_cable(edit rng), seed)
-  hall.plug_in(Projector(abilities))
-  chosen = with Connector = edit hall {
-    some(driver.connect().mode) catch :no_link(_) { none }
-  }
-
-  expect chosen == best_picture(abilities, hall.cable)
-  expect hall.screen() == if chosen is some(mode) { Screen.picture(mode) } else { Screen.dark }
 }
 
 test "with nothing changed, the second handshake is no longer than the first" (seed: u64) {

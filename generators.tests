@@ -1,11 +1,13 @@
-// Draws the projectors, cables, limits and wishes for generated.tests.
+// Draws the projectors, cables, limits, wishes and changes for generated.tests.
 
 import random
 import ./capabilities { Abilities, mode_entries }
+import ./connector { ConnectorId }
+import ./handshake { Driver }
 import ./limits { Limits }
 import ./links { Rate }
 import ./modes { Mode }
-import ./simulator { Cable, Window }
+import ./simulator { Cable, Hall, Projector, Window }
 import ./wishes { Resolution, Shape, Wishes }
 
 // The sizes and ids come from short lists, so that ties and shared ids are common.
@@ -63,4 +65,33 @@ pub fn any_wishes(edit rng: random.Rng) -> Wishes {
   }
 
   wishes
+}
+
+// A driver in a hall, whose projector has these abilities.
+pub data Scene { driver: Driver, hall: Hall, abilities: Abilities, rng: random.Rng }
+
+pub fn Scene.new(seed: u64) -> Scene {
+  var rng = random.new(seed)
+  abilities = any_abilities(edit rng)
+  var hall = Hall(ConnectorId(1), any_cable(edit rng), seed)
+  hall.plug_in(Projector(abilities))
+  Scene { driver: Driver(), hall, abilities, rng }
+}
+
+pub type Change = nothing | projector | plug | driver | cable | wishes_and_limits
+
+pub fn Scene.apply(edit self, change: Change) {
+  match change {
+    :nothing => {}
+    :projector | :plug => {
+      if change == :projector { @abilities = any_abilities(edit @rng) }
+      @hall.plug_in(Projector(@abilities))
+    }
+    :driver => @driver = Driver()
+    :cable => @hall.cable = any_cable(edit @rng)
+    :wishes_and_limits => {
+      @driver.wishes = any_wishes(edit @rng)
+      @driver.limits = any_limits(edit @rng)
+    }
+  }
 }
