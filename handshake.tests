@@ -2,6 +2,7 @@
 // and hardware.tests.
 
 import ./connector { Signal }
+import ./hardware { Calls, calls_since, calls_so_far }
 import ./samples { full_hd, hall_with, lecture, modern, slow_ultra_hd, ultra_hd }
 import ./simulator { Cable }
 
@@ -42,4 +43,18 @@ test "polling mends a picture that was started on a false lock" {
   expect driver.connect().link == :ultra_x4 and Connector.screen() == :garbled
   expect driver.poll()?.link == :medium_x4
   expect Connector.screen() == :picture(slow_ultra_hd)
+}
+
+test "polling doesn't look for a better picture once a lane is mended, but connecting does"
+    with Connector = hall_with(lecture, Cable(30, [0, 0, 30, 0])) {
+  var driver = Driver()
+  worn = driver.connect()
+  expect worn.mode == full_hd and worn.link == :medium_x2
+
+  start = calls_so_far()
+  Connector.cable = Cable(30)
+  expect driver.poll() is none and calls_since(start) == Calls {}
+
+  mended = driver.connect()
+  expect mended.mode == slow_ultra_hd and mended.link == :medium_x4
 }

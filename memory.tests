@@ -124,3 +124,14 @@ test "remembering a bad cable doesn't hold back a good one, or the reverse" {
   Connector.cable = Cable(70, [0, 30, 0, 0])
   expect driver.connect().mode == vga
 }
+
+test "a 17th projector displaces the one that gave a picture longest ago"
+    with Connector = hall_with(lecture, Cable(10)) {
+  var driver = Driver(), probes = List<Int>()
+  for id in List.filled_by(16, at => u64(at + 1)) + [u64(1), 17, 1, 2] {
+    Connector.plug_in(Projector(Abilities { ..lecture, id }))
+    probes.push(driver.connect().report.probes())
+  }
+
+  expect probes[16..] == [1, 3, 1, 3]
+}

@@ -40,3 +40,23 @@ test "remembered settings go to a second hall, which then has its own earlier bl
   with Connector = edit hall { expect driver.connect().report.rests_on_earlier_block }
   expect hall.screen() == :picture(ultra_hd)
 }
+
+test "the earlier block outlasts a failure in another hall, but not a picture there" {
+  var driver = Driver(), first = hall_with(lecture, Cable(10))
+  var second = hall_with(Abilities { ..lecture, id: 2 }, Cable(90), id: 2)
+  with Connector = edit first { _ = driver.connect() }
+  with Connector = edit second { expect driver.poll() fails :no_link(_) }
+
+  first.cable.bit_errors = 0.5
+  var start = calls_so_far()
+  back = with Connector = edit first { driver.poll() }
+  expect back?.mode == ultra_hd and back?.report.rests_on_earlier_block == true
+  expect calls_since(start) == Calls { reads: 15, probes: 1, blanks: 1 }
+
+  second.cable = Cable(10)
+  with Connector = edit second { expect driver.poll()?.mode == ultra_hd }
+
+  start = calls_so_far()
+  with Connector = edit first { expect driver.poll() fails :bad_block(:checksum) }
+  expect calls_since(start).probes == 0 and first.screen() == :dark
+}

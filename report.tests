@@ -194,3 +194,24 @@ test "a rejection for a wish gives its value" {
   expect "{Rejection { mode: slow_ultra_hd, reason: :wish(:least_refresh_hz(60)) }}"
     == "3840x2160 at 30 Hz, 8-bit: it loses on the wish for a refresh of at least 60 Hz"
 }
+
+test "a mode fits if the pixel clock that's sent does, and one that's a pixel wider is rejected" {
+  fitting = Mode { width: 994, height: 814, refresh: 6000 }
+  modes = mode_entries([Mode { ..fitting, width: 995 }, fitting])
+  report = report_of(Abilities { ..lecture, rate: :low, lanes: 1, modes }, Cable(10))
+  expect report.chosen == fitting and fitting.timing().pixel_clock_khz == 54_000
+  expect report.rejections().map(rejection => "{rejection}") == [
+    "995x814 at 60 Hz, 8-bit: it needs 1,297,224 kb/s, which is beyond the projector's fastest link",
+  ]
+}
+
+test "a lesser mode that was ruled out has a reason, though it isn't among the rejections" {
+  fast = Mode { ..full_hd, refresh: 24_000 }
+  abilities = Abilities { ..lecture, modes: mode_entries([slow_ultra_hd, fast, full_hd]) }
+  report = report_of(Abilities { ..abilities, max_pixel_clock_khz: 300_000 }, Cable(30))
+  expect report.chosen == slow_ultra_hd and report.rejections() == []
+  expect report.why_not(fast) == :pixel_clock and report.why_not(full_hd) is none
+
+  limited = report_of(abilities, Cable(30), Limits { max_pixel_clock_khz: 300_000 })
+  expect limited.why_not(fast) == :computer_pixel_clock(300_000)
+}

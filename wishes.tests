@@ -7,8 +7,8 @@ import ./hardware { Calls, calls_since, calls_so_far }
 import ./links { Link }
 import ./report { Rejection }
 import ./samples {
-  boxy, film_ultra_hd, full_hd, full_hd_size, hall_with, hd, slow_ultra_hd, ultra_hd, versatile,
-  vga, video_full_hd, wide, wuxga, xga,
+  boxy, film_ultra_hd, full_hd, full_hd_size, hall_with, hd, lecture, slow_ultra_hd, ultra_hd,
+  versatile, vga, video_full_hd, wide, wuxga, xga,
 }
 import ./simulator { Cable, Projector }
 
@@ -153,4 +153,33 @@ test "a wish stays for the next projector" {
   connection = driver.poll() else panic("the picture was left alone")
   expect connection.mode == svga and driver.wishes == Wishes { shape: boxy }
   expect connection.report.rejections() == [Rejection { mode: hd, reason: :wish(:shape(boxy)) }]
+}
+
+test "the same shape in other numbers counts as a new wish"
+    with Connector = hall_with(lecture, Cable(10)) {
+  var driver = Driver()
+  driver.wishes.shape = wide
+  expect driver.connect().mode == ultra_hd
+
+  start = calls_so_far()
+  driver.wishes.shape = Shape { width: 32, height: 18 }
+  expect driver.poll()?.mode == ultra_hd
+  expect calls_since(start) == Calls { reads: 1, probes: 1, blanks: 1 }
+  expect driver.poll() is none
+}
+
+test "a wish that the picture already meets still makes a poll reconnect, which may fail"
+    with Connector = hall_with(lecture, Cable(10)) {
+  var driver = Driver()
+  _ = driver.connect()
+  Connector.cable.lost_answers = 1.0
+  expect driver.poll() is none and Connector.screen() == :picture(ultra_hd)
+
+  start = calls_so_far()
+  driver.wishes.least_refresh_hz = 60
+  expect driver.poll() fails :silent
+  expect calls_since(start) == Calls { reads: 15, blanks: 1 } and Connector.screen() == :dark
+
+  Connector.cable.lost_answers = 0.0
+  expect driver.poll()?.mode == ultra_hd and calls_since(start).probes == 1
 }
