@@ -113,6 +113,38 @@ END
 build
 readme_block 2 | expect_output tmp/main
 
+# Tests can't name a spec function, and those in the package see more than an importer does.
+echo "Naming the types and terms of training"
+cat > src/main.stet <<'END'
+import hall/handshake/links { Link, link_count }
+import hall/handshake/modes { Mode }
+import hall/handshake/report {
+  Report, Trials, has_any_mode, has_failed, is_ruled_out, nothing_better,
+}
+import hall/handshake/training { Fault, Lane, ProbeCount, Trial, max_probes }
+
+pub proof fn no_picture_means_all_failed(report: Report, link: Link, mode: Mode) {
+  require report.chosen is none and report.abilities.modes.has(some(mode))
+
+  claim nothing_better(report.abilities, report.limits, report.wishes, report.trials, none)
+  claim is_ruled_out(report.abilities, report.limits, report.trials, mode)
+  claim has_failed(report.trials, link) == (report.trials[Int(link)]?.fault is not none)
+  claim if has_any_mode(report.abilities, report.limits) {
+    any failed: Link { has_failed(report.trials, failed) }
+  }
+}
+
+fn main() {
+  lane: Lane = 2
+  probes: ProbeCount = max_probes
+  trials: Trials = [Trial { strengths: [0; 4], probes, fault: Fault.too_weak(lane) }; link_count]
+  if trials[0]?.fault is some(fault) { Console.print("{fault}") }
+}
+END
+stet prove
+build
+echo "lane 2 is too weak at full strength" | expect_output tmp/main
+
 echo "The demo"
 cd "$package"
 build demo/main.stet -o tmp/demo
