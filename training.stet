@@ -1,14 +1,14 @@
 // Trains one link, by searching for each lane's strength. The lanes are searched side by side, so
-// one probe moves all of them.
+// one probe moves all of them. The details are in this module's parts, in training/.
 
 pub module
 
 must only panic explicitly
 
-import ./connector { Connector, Signal, Strength, Strengths, max_strength }
+import ./connector { Connector, Signal, Signals, Strength, Strengths, max_strength }
 import ./links { Link, max_lanes }
 
-part training/faults, training/search, training/terms, training/proof
+part training/faults, training/search, training/lanes, training/terms, training/proof
 
 // On a quiet cable the searches take at most 20 probes. The rest are for wrong and lost answers,
 // and are few enough that 12 silent links and the block's reads fit in 3 seconds.
@@ -18,7 +18,7 @@ pub type ProbeCount = Int where 0 <= it <= max_probes
 // How training went. The strengths are those that locked, or else where the searches ended.
 pub data Trial { strengths: Strengths, probes: ProbeCount, fault: Fault? }
 
-// Starts from the hint if there is one, and otherwise from the middle of the range.
+// Probes until every lane has locked, a lane is blamed or the probes run out.
 internal fn train(link: Link, hint: Strengths?) -> Trial uses Connector {
   // It succeeds only on the projector's word that every lane has locked, at the settings that the
   // connector is left with.
@@ -70,88 +70,32 @@ internal fn train(link: Link, hint: Strengths?) -> Trial uses Connector {
   claim Connector.probe.calls.size <= max_probes
   claim terminates
 
-  var strengths = hint else [max_strength / 2; max_lanes]
-  var searches = [Search { strength: 0, is_near: false }; max_lanes]
-  for lane in 0..max_lanes {
-    searches[lane] = Search { strength: strengths[lane], is_near: hint is not none }
-  }
-
-  var has_answered = false
+  var searches = Searches(hint), has_answered = false
   for earlier_probes in 0..max_probes {
-    invariant every lane in 0..max_lanes { strengths[lane] == searches[lane].strength }
-    invariant every lane in 0..max_lanes {
-      every strength: Strength {
-        times_ruled_out(lane, strength) >= searches[lane].times_dropped(strength)
-      }
-    }
-
-    invariant every lane in 0..link.lanes { searches[lane].has_locked == has_ever_locked(lane) }
     invariant has_answered == Connector.probe returned some(_)
-    invariant every lane in 0..max_lanes { searches[lane].has_failed_at_most(earlier_probes) }
-    invariant every lane in 0..max_lanes { searches[lane].rests_on_answers(lane) }
-    invariant every lane in 0..max_lanes { each_repeat_is_wrong_too(lane) }
-    invariant every lane in link.lanes..max_lanes { searches[lane].failures == 0 }
-    invariant every lanes: [QuietLane; max_lanes] {
-      if is_quiet(link, lanes) {
-        earlier_probes <= max_strength and every lane in 0..link.lanes {
-          searches[lane].is_closing_in(lanes[lane], earlier_probes)
-        }
-      }
-    }
+    invariant searches.have_failed_at_most(earlier_probes)
+    invariant searches.follow_the_answers(link)
+    invariant searches.close_in_if_quiet(link, earlier_probes)
 
     probes = earlier_probes + 1
+    strengths = searches.strengths()
     signals = Connector.probe(link, strengths) else continue
     has_answered = true
     if signals[..link.lanes].all(signal => signal == :locked) {
       return Trial { strengths, probes, fault: none }
     }
 
-    spec probed = searches
-    prove every lanes: [QuietLane; max_lanes] {
-      if is_quiet(link, lanes) {
-        probes <= max_strength and every i in 0..link.lanes {
-          probed[i].failures == 0
-            and probed[i].next(signals[i]) is some(search)
-            and search.is_closing_in(lanes[i], probes)
-        }
-      }
-    }
+    if searches.advance(link, signals) is some(lane) {
+      edge = edge_of(strengths[lane], signals[lane])
 
-    for lane in 0..link.lanes {
-      invariant every i in 0..max_lanes { strengths[i] == searches[i].strength }
-      invariant every i in lane..max_lanes { searches[i] == probed[i] }
-      invariant every i in 0..lane {
-        probed[i].next(signals[i]) == searches[i]
-          or (signals[i] != :locked and probed[i] == searches[i])
-      }
-
-      invariant every lanes: [QuietLane; max_lanes] {
-        if is_quiet(link, lanes) {
-          every i in 0..lane { searches[i].is_closing_in(lanes[i], probes) }
-        }
-      }
-
-      is_waiting = searches.any(search => search.is_suspect()) and not searches[lane].is_suspect()
-      if is_waiting and signals[lane] != :locked { continue }
-
-      searches[lane] = searches[lane].next(signals[lane]) else {
-        edge = edge_of(strengths[lane], signals[lane])
-        prove each_repeat_is_wrong_too(lane)
-        prove edge == 0 or times_answered(lane, edge - 1, :too_weak) >= min_agreeing
-        prove edge > max_strength or times_answered(lane, edge, :too_strong) >= min_agreeing
-        prove every truth: Truth {
-          if wrong_answers(lane, truth) < min_agreeing {
-            (edge == 0 or truth[edge - 1] == :too_weak)
-              and (edge > max_strength or truth[edge] == :too_strong)
-          }
-        }
-
-        return Trial { strengths, probes, fault: lane_fault(lane, edge) }
-      }
-
-      strengths[lane] = searches[lane].strength
+      // The fault's answers were given too often for all of them to have been wrong.
+      prove each_repeat_is_wrong_too(lane)
+      prove is_agreed(lane, edge)
+      prove is_real(lane, edge)
+      return Trial { strengths: searches.strengths(), probes, fault: lane_fault(lane, edge) }
     }
   }
 
-  Trial { strengths, probes: max_probes, fault: if has_answered { :unsettled } else { :silent } }
+  fault: Fault = if has_answered { :unsettled } else { :silent }
+  Trial { strengths: searches.strengths(), probes: max_probes, fault }
 }

@@ -77,7 +77,3 @@ fn Search.is_sure_of(self, edge: Edge) -> Bool {
   @failures >= min_searches
     and @failures_at[edge] >= min_agreeing * (1 + @failures_at[..edge].sum(count => Int(count)))
 }
-
-// The first lane to fail twice is searched alone until it locks or is blamed. So the later searches
-// only confirm a fault, and don't change which lane is named or where the others' searches end.
-fn Search.is_suspect(self) -> Bool { @failures >= 2 and not @has_locked }
