@@ -18,6 +18,19 @@ pub spec fn is_possible(abilities: Abilities, limits: Limits, link: Link, mode: 
     and link.carries(mode)
 }
 
+pub spec fn has_link_for(abilities: Abilities, limits: Limits, mode: Mode) -> Bool {
+  any link: Link { is_possible(abilities, limits, link, mode) }
+}
+
+pub spec fn has_any_mode(abilities: Abilities, limits: Limits) -> Bool {
+  // Driver.connect only passes this fact along, and its proof gets lost if it looks inside.
+  opaque
+
+  any entry in abilities.modes {
+    entry is some(mode) and has_link_for(abilities, limits, mode)
+  }
+}
+
 pub spec fn is_best(
   abilities: Abilities,
   limits: Limits,

@@ -3,14 +3,14 @@
 must only panic explicitly
 
 import ./capabilities { Abilities }
-import ./choice { best_mode, is_best }
+import ./choice { best_mode, has_any_mode, is_best }
 import ./connector { Connector }
 import ./limits { Limits }
 import ./links { Link, link_count }
 import ./memory { Hints }
 import ./modes { Mode }
-import ./report { Trials, has_any_mode, has_failed, nothing_better }
 import ./training { max_probes, train }
+import ./trials { Trials, has_failed, nothing_better }
 import ./wishes { Wishes }
 
 pub data Picture { mode: Mode, link: Link }

@@ -8,7 +8,7 @@ pub module
 must only panic explicitly
 
 import ./capabilities { Abilities, BadBlock, decode }
-import ./choice { is_best }
+import ./choice { has_any_mode, is_best }
 import ./connector { Connector, Plug }
 import ./fallback { train_best_link }
 import ./limits { Limits }
@@ -16,7 +16,7 @@ import ./links { Link }
 import ./memory { Memory }
 import ./modes { Mode, Timing }
 import ./repair { read_intact_block }
-import ./report { Report, has_any_mode }
+import ./report { Report }
 import ./wishes { Wish, Wishes }
 
 pub data Connection { mode: Mode, timing: Timing, link: Link, report: Report }

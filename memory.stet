@@ -5,7 +5,7 @@ must only panic explicitly
 
 import ./connector { Strengths }
 import ./links { Link, link_count }
-import ./report { Trials }
+import ./trials { Trials }
 
 // The memory has a fixed size so that the driver needs no heap.
 pub const max_projectors = 16

@@ -5,45 +5,14 @@ pub module
 must only panic explicitly
 
 import ./capabilities { Abilities, UnusableEntry }
-import ./choice { best_mode, is_possible }
+import ./choice { best_mode, has_link_for, is_possible }
 import ./limits { Kilohertz, Limits }
-import ./links { LaneCount, Link, Rate, link_count }
+import ./links { LaneCount, Link, Rate }
 import ./modes { Mode }
 import ./repair { Reading, max_reads }
-import ./training { Fault, Trial }
+import ./training { Fault }
+import ./trials as defined
 import ./wishes { Wish, Wishes }
-
-// These are indexed by link. A link that wasn't tried has no trial.
-pub type Trials = [Trial?; link_count]
-
-pub spec fn has_failed(trials: Trials, link: Link) -> Bool {
-  trials[Int(link)] is some(trial) and trial.fault is not none
-}
-
-// Whether every link that could have carried a mode has failed.
-pub spec fn is_ruled_out(abilities: Abilities, limits: Limits, trials: Trials, mode: Mode) -> Bool {
-  every link: Link {
-    if is_possible(abilities, limits, link, mode) { has_failed(trials, link) }
-  }
-}
-
-pub spec fn nothing_better(
-  abilities: Abilities,
-  limits: Limits,
-  wishes: Wishes,
-  trials: Trials,
-  chosen: Mode?,
-) -> Bool {
-  // Driver.connect only passes this fact along, and its proof gets lost if it looks inside.
-  opaque
-
-  every entry in abilities.modes {
-    if entry is some(mode) {
-      (chosen is some(shown) and not wishes.prefers(mode, shown))
-        or is_ruled_out(abilities, limits, trials, mode)
-    }
-  }
-}
 
 pub type Report {
   pub readonly abilities: Abilities,
@@ -109,19 +78,6 @@ pub type Reason =
   | computer_links(Rate?, LaneCount?)
   | wish(Wish)
   | training(Link, Fault)
-
-spec fn has_link_for(abilities: Abilities, limits: Limits, mode: Mode) -> Bool {
-  any link: Link { is_possible(abilities, limits, link, mode) }
-}
-
-pub spec fn has_any_mode(abilities: Abilities, limits: Limits) -> Bool {
-  // As with nothing_better, Driver.connect's proof gets lost if it looks inside.
-  opaque
-
-  any entry in abilities.modes {
-    entry is some(mode) and has_link_for(abilities, limits, mode)
-  }
-}
 
 // Whether the limits alone leave no mode, where the projector has one that it could show.
 internal fn Report.is_beyond_computer(self) -> Bool {
@@ -287,4 +243,28 @@ pub fn Report.rejections(self) -> List<Rejection> {
 
   rejections.sort_with((a, b) => @wishes.prefers(a.mode, b.mode))
   rejections
+}
+
+// Importers know these five by this module's name. They're defined and explained in trials.stet
+// and choice.stet, which importers can't see.
+pub type Trials = defined.Trials
+
+pub spec fn has_failed(trials: Trials, link: Link) -> Bool { defined.has_failed(trials, link) }
+
+pub spec fn is_ruled_out(abilities: Abilities, limits: Limits, trials: Trials, mode: Mode) -> Bool {
+  defined.is_ruled_out(abilities, limits, trials, mode)
+}
+
+pub spec fn nothing_better(
+  abilities: Abilities,
+  limits: Limits,
+  wishes: Wishes,
+  trials: Trials,
+  chosen: Mode?,
+) -> Bool {
+  defined.nothing_better(abilities, limits, wishes, trials, chosen)
+}
+
+pub spec fn has_any_mode(abilities: Abilities, limits: Limits) -> Bool {
+  choice.has_any_mode(abilities, limits)
 }
