@@ -65,20 +65,6 @@ pub fn Report.unusable_entries(self) -> List<UnusableEntry> {
   @abilities.unusable.filter_map(entry => entry)
 }
 
-// The first of these that applies is given. The first three are the projector's, and the computer's
-// have its limits. The case `wish` is for a mode that only outranks the chosen one without the
-// wishes, and has the one on which it lost. The case `training` has a link and how it failed. Of
-// those that both ends allow and that could have carried the mode, it has the slowest rate, and
-// then the fewest lanes.
-pub type Reason =
-  | not_listed
-  | pixel_clock
-  | bandwidth
-  | computer_pixel_clock(Kilohertz)
-  | computer_links(Rate?, LaneCount?)
-  | wish(Wish)
-  | training(Link, Fault)
-
 // Whether the limits alone leave no mode, where the projector has one that it could show.
 internal fn Report.is_beyond_computer(self) -> Bool {
   claim result == (has_any_mode(@abilities, Limits {}) and not has_any_mode(@abilities, @limits))
@@ -171,36 +157,6 @@ pub fn Report.why_not(self, mode: Mode) -> Reason? {
   :training(named, try @trials[Int(named)]?.fault)
 }
 
-pub data Rejection { mode: Mode, reason: Reason }
-
-Rejection is Shown {
-  fn text(self) -> Text {
-    needs = "{@mode.kilobits_per_second().with_commas()} kb/s"
-    clock = "{@mode.timing().pixel_clock_khz.with_commas()} kHz"
-    why = match @reason {
-      :not_listed => "the projector doesn't list it"
-      :pixel_clock => "its pixel clock of {clock} is beyond the projector"
-      :bandwidth => "it needs {needs}, which is beyond the projector's fastest link"
-      :computer_pixel_clock(khz) =>
-        "its pixel clock of {clock} is beyond the computer's limit of {khz.with_commas()} kHz"
-      :computer_links(rate, lanes) => "it needs {needs}, which is beyond this projector's links within the computer's limit of {link_limit(rate, lanes)}"
-      :wish(wish) => "it loses on the wish for {wish}"
-      :training(link, fault) => "it needs {needs}, but on {link}, {fault}"
-    }
-
-    "{@mode}: {why}"
-  }
-}
-
-fn link_limit(rate: Rate?, lanes: LaneCount?) -> Text {
-  match (rate, lanes) {
-    (some(fastest), some(most)) => "{most.with_noun("lane", "lanes")} at {fastest.megabits} Mb/s"
-    (some(fastest), none) => "{fastest.megabits} Mb/s"
-    (none, some(most)) => most.with_noun("lane", "lanes")
-    (none, none) => "none"
-  }
-}
-
 spec fn Report.is_better(self, mode: Mode) -> Bool {
   if @chosen is some(chosen) {
     mode.outranks(chosen) or @wishes.prefers(mode, chosen)
@@ -243,6 +199,50 @@ pub fn Report.rejections(self) -> List<Rejection> {
 
   rejections.sort_with((a, b) => @wishes.prefers(a.mode, b.mode))
   rejections
+}
+
+// The first of these that applies is given. The first three are the projector's, and the computer's
+// have its limits. The case `wish` is for a mode that only outranks the chosen one without the
+// wishes, and has the one on which it lost. The case `training` has a link and how it failed. Of
+// those that both ends allow and that could have carried the mode, it has the slowest rate, and
+// then the fewest lanes.
+pub type Reason =
+  | not_listed
+  | pixel_clock
+  | bandwidth
+  | computer_pixel_clock(Kilohertz)
+  | computer_links(Rate?, LaneCount?)
+  | wish(Wish)
+  | training(Link, Fault)
+
+pub data Rejection { mode: Mode, reason: Reason }
+
+Rejection is Shown {
+  fn text(self) -> Text {
+    needs = "{@mode.kilobits_per_second().with_commas()} kb/s"
+    clock = "{@mode.timing().pixel_clock_khz.with_commas()} kHz"
+    why = match @reason {
+      :not_listed => "the projector doesn't list it"
+      :pixel_clock => "its pixel clock of {clock} is beyond the projector"
+      :bandwidth => "it needs {needs}, which is beyond the projector's fastest link"
+      :computer_pixel_clock(khz) =>
+        "its pixel clock of {clock} is beyond the computer's limit of {khz.with_commas()} kHz"
+      :computer_links(rate, lanes) => "it needs {needs}, which is beyond this projector's links within the computer's limit of {link_limit(rate, lanes)}"
+      :wish(wish) => "it loses on the wish for {wish}"
+      :training(link, fault) => "it needs {needs}, but on {link}, {fault}"
+    }
+
+    "{@mode}: {why}"
+  }
+}
+
+fn link_limit(rate: Rate?, lanes: LaneCount?) -> Text {
+  match (rate, lanes) {
+    (some(fastest), some(most)) => "{most.with_noun("lane", "lanes")} at {fastest.megabits} Mb/s"
+    (some(fastest), none) => "{fastest.megabits} Mb/s"
+    (none, some(most)) => most.with_noun("lane", "lanes")
+    (none, none) => "none"
+  }
 }
 
 // Importers know these five by this module's name. They're defined and explained in trials.stet
