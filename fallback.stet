@@ -91,9 +91,9 @@ proof fn no_link_is_left(
 // The claims hold whatever the hints are.
 pub fn train_best_link(
   abilities: Abilities,
-  hints: Hints = Hints {},
-  limits: Limits = Limits {},
-  wishes: Wishes = Wishes {},
+  hints: Hints,
+  limits: Limits,
+  wishes: Wishes,
 ) -> Outcome {
   claim if result.picture is some(picture) {
     is_best(abilities, limits, wishes, picture.link, picture.mode)

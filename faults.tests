@@ -3,12 +3,14 @@
 import ./connector { Connector, Strength }
 import ./fallback { train_best_link }
 import ./handshake { Driver }
+import ./limits { Limits }
 import ./links { Link }
 import ./memory { Hints }
 import ./report { Report }
 import ./samples { cable_of, hall_with, lecture, modern, only, slow_ultra_hd, turning_at, ultra_hd }
 import ./simulator { Cable, Window }
 import ./training { Fault }
+import ./wishes { Wishes }
 
 fn with_lane_1(window: Window, dropouts: F64 = 0.0) -> Cable {
   var cable = Cable { ..Cable(10), dropouts }
@@ -97,7 +99,7 @@ test "at most 1 handshake in 1,000 names a false fault, for any lanes and any me
   var misleading = 0
   with Connector = hall_with(modern, Cable { ..cable_of(windows), dropouts: 0.1 }, seed) {
     for _ in 0..3000 {
-      trials = train_best_link(modern, hints).trials
+      trials = train_best_link(modern, hints, Limits {}, Wishes {}).trials
       if trials.any(trial => trial?.fault is some(fault) and is_false(fault, windows)) {
         misleading += 1
       }

@@ -96,7 +96,9 @@ test "the 1% holds on every length of cable, whatever is remembered" (hints: Hin
     var misses = 0
     with Connector = hall_with(lecture, noisy(meters), seed) {
       for _ in 0..300 {
-        if train_best_link(lecture, hints).picture?.mode != best { misses += 1 }
+        if train_best_link(lecture, hints, Limits {}, Wishes {}).picture?.mode != best {
+          misses += 1
+        }
       }
     }
 
