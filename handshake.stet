@@ -40,11 +40,9 @@ NoPicture is Shown {
   }
 }
 
-// What a picture was chosen under.
-data Conditions { plug: Plug, limits: Limits, wishes: Wishes }
-
-// What a block said, and the plug that it was read from.
-data EarlierBlock { plug: Plug, abilities: Abilities }
+// The plug that a picture was started on, and what its mode was chosen from. Its abilities are the
+// earlier block, which stands in for one that's damaged beyond repair.
+data LastPicture { plug: Plug, abilities: Abilities, limits: Limits, wishes: Wishes }
 
 // A driver may be taken to another connector. Its limits, wishes and remembered settings go with
 // it, but its picture and its earlier block only count on the plug that gave them.
@@ -54,16 +52,13 @@ pub type Driver {
   pub wishes: Wishes = Wishes {},
   memory: Memory,
 
-  // This is none if the driver has no picture running.
-  chosen_under: Conditions? = none,
-
-  // This is from the last handshake that gave a picture, and stands in for a block that's damaged
-  // beyond repair.
-  earlier_block: EarlierBlock? = none,
+  // This outlasts failed handshakes, so the picture may have been stopped since.
+  last_picture: LastPicture? = none,
+  is_showing: Bool = false,
 }
 
 pub fn Driver.new() -> Driver {
-  claim result.chosen_under is none and result.earlier_block is none
+  claim result.last_picture is none and not result.is_showing
   claim result.limits == Limits {} and result.wishes == Wishes {}
 
   Driver { memory: Memory() }
@@ -74,7 +69,7 @@ pub fn Driver.connect(edit self) -> Connection fails NoPicture uses Connector {
   // What's shown is the best mode, in this projector's block, for the link that just locked.
   claim before Connector.show(timing, depth) {
     last train_best_link(abilities, _, _, _) returned _
-      and (was_just_read(abilities) or stands_in(old @earlier_block, abilities))
+      and (was_just_read(abilities) or stands_in(old @last_picture, abilities))
       and last Connector.probe(link, _) returned some(signals)
       and (every lane in 0..link.lanes { signals[lane] == :locked })
       and any entry in abilities.modes {
@@ -139,8 +134,8 @@ pub fn Driver.connect(edit self) -> Connection fails NoPicture uses Connector {
   claim if fails :no_link(report) { report.chosen is none and @is_from_this_call(report) }
 
   // A report says truly which block it rests on.
-  claim if succeeds { names_its_block(result.report, old @earlier_block) }
-  claim if fails :no_link(report) { names_its_block(report, old @earlier_block) }
+  claim if succeeds { names_its_block(result.report, old @last_picture) }
+  claim if fails :no_link(report) { names_its_block(report, old @last_picture) }
 
   // If the two ends have no mode in common, the cable isn't tried.
   claim if fails :no_link(report) and not has_any_mode(report.abilities, @limits) {
@@ -157,16 +152,22 @@ pub fn Driver.connect(edit self) -> Connection fails NoPicture uses Connector {
 
   // Once there's been a picture on this plug, damage to the block never ends a handshake. Only the
   // lack of a link can, and then the report shows that every mode was ruled out.
-  claim if is_for_this_plug(old @earlier_block) {
+  claim if is_for_this_plug(old @last_picture) {
     not fails :bad_block(:checksum)
       and if read_intact_block failed :damaged { succeeds or fails :no_link(_) }
   }
 
-  // The earlier block is that of the last picture, with the plug that it was read from.
+  // The last picture has the plug that its block was read from, and the limits and wishes that
+  // chose it. `poll` compares those.
+  claim @is_showing == succeeds
   claim if succeeds {
-    @earlier_block?.abilities == result.report.abilities and is_for_this_plug(@earlier_block)
+    is_for_this_plug(@last_picture)
+      and @last_picture is some(picture)
+      and picture.abilities == result.report.abilities
+      and picture.limits == @limits
+      and picture.wishes == @wishes
   } else {
-    @earlier_block == old @earlier_block
+    @last_picture == old @last_picture
   }
 
   // Training starts from this projector's hints, and only a success changes what's remembered.
@@ -180,22 +181,12 @@ pub fn Driver.connect(edit self) -> Connection fails NoPicture uses Connector {
 
   claim if fails { identical(@memory, old @memory) }
 
-  // What `poll` compares is the plug that the picture's mode was read from, and the limits and
-  // wishes that chose it.
-  claim (@chosen_under is none) == fails
-  claim if succeeds {
-    @chosen_under is some(conditions)
-      and conditions.limits == @limits
-      and conditions.wishes == @wishes
-      and every Connector.plug returned plug { plug == conditions.plug }
-  }
-
   claim Connector.read_block.calls.size <= 15
   claim Connector.probe.calls.size <= 576
   claim terminates
 
   Connector.blank()
-  @chosen_under = none
+  @is_showing = false
   plug = Connector.plug() else fail :unplugged
   reading = some(read_intact_block()) catch problem {
     match problem {
@@ -227,8 +218,8 @@ pub fn Driver.connect(edit self) -> Connection fails NoPicture uses Connector {
     fail problem
   }
 
-  @chosen_under = Conditions { plug, limits: @limits, wishes: @wishes }
-  @earlier_block = EarlierBlock { plug, abilities }
+  @last_picture = LastPicture { plug, abilities, limits: @limits, wishes: @wishes }
+  @is_showing = true
   @memory.remember(abilities.id, picture.link, outcome.trials)
   Connection { mode: picture.mode, timing, link: picture.link, report }
 }
@@ -242,25 +233,26 @@ pub fn Driver.poll(edit self) -> Connection? fails NoPicture uses Connector {
     Connector.is_locked returned true
       and (after Connector.is_locked returned _ { Connector.plug called })
       and last Connector.plug returned some(plug)
-      and Conditions { plug, limits: @limits, wishes: @wishes } == old @chosen_under
+      and old @is_showing
+      and (old @last_picture) is some(picture)
+      and (picture.plug, picture.limits, picture.wishes) == (plug, @limits, @wishes)
       and identical(self, old self)
   }
 
   // It never disturbs such a picture, and otherwise does just what `connect` does.
   claim before Driver.connect {
     Connector.is_locked returned false
-      or (old @chosen_under) is none
-      or (old @chosen_under)?.limits != old @limits
-      or (old @chosen_under)?.wishes != old @wishes
-      or any Connector.plug returned plug { plug != (old @chosen_under)?.plug }
+      or not old @is_showing
+      or (old @last_picture)?.limits != old @limits
+      or (old @last_picture)?.wishes != old @wishes
+      or any Connector.plug returned plug { plug != (old @last_picture)?.plug }
   }
 
   claim @limits == old @limits and @wishes == old @wishes
-  claim before Driver.connect(driver) { driver.earlier_block == old @earlier_block }
-  claim if fails { @earlier_block == old @earlier_block }
+  claim before Driver.connect(driver) { driver.last_picture == old @last_picture }
+  claim if fails { @last_picture == old @last_picture }
   claim if succeeds and result is some(connection) {
-    @earlier_block?.abilities == connection.report.abilities
-      and @earlier_block?.plug == @chosen_under?.plug
+    @is_showing and @last_picture?.abilities == connection.report.abilities
   }
 
   claim never uses Connector except [Connector.is_locked, Connector.plug, Driver.connect]
@@ -273,10 +265,11 @@ pub fn Driver.poll(edit self) -> Connection? fails NoPicture uses Connector {
 
   // The plug comes last, so that a swap between the two calls is noticed.
   if Connector.is_locked()
-      and @chosen_under is some(conditions)
-      and conditions.limits == @limits
-      and conditions.wishes == @wishes
-      and Connector.plug() == conditions.plug {
+      and @is_showing
+      and @last_picture is some(picture)
+      and picture.limits == @limits
+      and picture.wishes == @wishes
+      and Connector.plug() == picture.plug {
     return none
   }
 
@@ -285,7 +278,7 @@ pub fn Driver.poll(edit self) -> Connection? fails NoPicture uses Connector {
 
 // Returns none for any other plug, since that may have another projector.
 fn Driver.earlier_abilities(self, plug: Plug) -> Abilities? {
-  earlier = try @earlier_block
+  earlier = try @last_picture
   if earlier.plug == plug { earlier.abilities } else { none }
 }
 
@@ -304,13 +297,13 @@ spec fn was_just_read(abilities: Abilities) -> Bool {
     and decoded == abilities
 }
 
-spec fn is_for_this_plug(earlier: EarlierBlock?) -> Bool {
+spec fn is_for_this_plug(earlier: LastPicture?) -> Bool {
   earlier is some(known) and every Connector.plug returned plug { plug == known.plug }
 }
 
 // Whether these are the earlier block's abilities, for the same plug, and the projector has
 // answered but given no intact block.
-spec fn stands_in(earlier: EarlierBlock?, abilities: Abilities) -> Bool {
+spec fn stands_in(earlier: LastPicture?, abilities: Abilities) -> Bool {
   read_intact_block called
     and read_intact_block never returned _
     and Connector.read_block returned some(_)
@@ -318,7 +311,7 @@ spec fn stands_in(earlier: EarlierBlock?, abilities: Abilities) -> Bool {
     and earlier?.abilities == abilities
 }
 
-spec fn names_its_block(report: Report, earlier: EarlierBlock?) -> Bool {
+spec fn names_its_block(report: Report, earlier: LastPicture?) -> Bool {
   if report.rests_on_earlier_block {
     stands_in(earlier, report.abilities)
       and report.reads == 15
