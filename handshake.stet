@@ -14,9 +14,9 @@ import ./fallback { train_best_link }
 import ./limits { Limits }
 import ./links { Link }
 import ./memory { Memory }
-import ./modes { Mode, Timing }
+import ./modes { Depth, Mode, Timing }
 import ./repair { read_intact_block }
-import ./report { Report }
+import ./report { BlockSource, Report }
 import ./wishes { Wish, Wishes }
 
 pub data Connection { mode: Mode, timing: Timing, link: Link, report: Report }
@@ -188,40 +188,52 @@ pub fn Driver.connect(edit self) -> Connection fails NoPicture uses Connector {
   Connector.blank()
   @is_showing = false
   plug = Connector.plug() else fail :unplugged
-  reading = some(read_intact_block()) catch problem {
-    match problem {
-      :silent => {
-        check_plug(plug)
-        fail :silent
-      }
-      :damaged => none
-    }
+  (abilities, source) = @find_abilities(plug)
+
+  outcome = train_best_link(abilities, @memory.recall(abilities.id), @limits, @wishes)
+  check_plug(plug)
+  report = Report(abilities, @limits, @wishes, source, outcome.trials, outcome.picture?.mode)
+  picture = outcome.picture else fail :no_link(report)
+
+  timing = picture.mode.timing()
+  start_picture(plug, timing, picture.mode.depth)
+  @last_picture = LastPicture { plug, abilities, limits: @limits, wishes: @wishes }
+  @is_showing = true
+  @memory.remember(abilities.id, picture.link, outcome.trials)
+  Connection { mode: picture.mode, timing, link: picture.link, report }
+}
+
+// Reads the projector's block, or goes by the earlier one if it's damaged beyond repair.
+fn Driver.find_abilities(self, plug: Plug) -> (Abilities, BlockSource) fails NoPicture {
+  reading = read_intact_block() catch problem {
+    check_plug(plug)
+    if problem == :silent { fail :silent }
+    return (@earlier_abilities(plug) else fail :bad_block(:checksum), :earlier_block)
   }
 
   // If two projectors' copies have voted together, the old one's block may have won.
   check_plug(plug)
-  abilities = match reading {
-    some(intact) => decode(intact.block) catch problem { fail :bad_block(problem) }
-    none => @earlier_abilities(plug) else fail :bad_block(:checksum)
-  }
+  abilities = decode(reading.block) catch problem { fail :bad_block(problem) }
+  (abilities, :read(reading.reads, reading.is_repaired))
+}
 
-  outcome = train_best_link(abilities, @memory.recall(abilities.id), @limits, @wishes)
-  check_plug(plug)
+// Returns none for any other plug, since that may have another projector.
+fn Driver.earlier_abilities(self, plug: Plug) -> Abilities? {
+  picture = try @last_picture
+  if picture.plug == plug { picture.abilities } else { none }
+}
 
-  report = Report(abilities, @limits, @wishes, reading, outcome.trials, outcome.picture?.mode)
-  picture = outcome.picture else fail :no_link(report)
-  timing = picture.mode.timing()
-  Connector.show(timing, picture.mode.depth)
+fn start_picture(plug: Plug, timing: Timing, depth: Depth) fails NoPicture {
+  Connector.show(timing, depth)
   check_plug(plug) catch problem {
     // The picture may have been started for the new projector, in the old one's mode.
     Connector.blank()
     fail problem
   }
+}
 
-  @last_picture = LastPicture { plug, abilities, limits: @limits, wishes: @wishes }
-  @is_showing = true
-  @memory.remember(abilities.id, picture.link, outcome.trials)
-  Connection { mode: picture.mode, timing, link: picture.link, report }
+fn check_plug(plug: Plug) fails NoPicture {
+  if Connector.plug() != plug { fail :replugged }
 }
 
 // Returns none if this driver's picture is still locked, and the plug, the limits and the wishes
@@ -276,12 +288,6 @@ pub fn Driver.poll(edit self) -> Connection? fails NoPicture uses Connector {
   @connect()
 }
 
-// Returns none for any other plug, since that may have another projector.
-fn Driver.earlier_abilities(self, plug: Plug) -> Abilities? {
-  earlier = try @last_picture
-  if earlier.plug == plug { earlier.abilities } else { none }
-}
-
 spec fn Driver.is_from_this_call(self, report: Report) -> Bool {
   report.limits == @limits
     and report.wishes == @wishes
@@ -329,8 +335,4 @@ spec fn has_plug_changed() -> Bool {
   any Connector.plug returned first {
     any Connector.plug returned other { other != first }
   }
-}
-
-fn check_plug(plug: Plug) fails NoPicture {
-  if Connector.plug() != plug { fail :replugged }
 }

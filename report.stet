@@ -9,7 +9,7 @@ import ./choice { best_mode, has_link_for, is_possible }
 import ./limits { Kilohertz, Limits }
 import ./links { LaneCount, Link, Rate }
 import ./modes { Mode }
-import ./repair { Reading, max_reads }
+import ./repair { ReadCount, max_reads }
 import ./training { Fault }
 import ./trials as defined
 import ./wishes { Wish, Wishes }
@@ -33,12 +33,14 @@ pub type Report {
 }
   claim nothing_better(@abilities, @limits, @wishes, @trials, @chosen)
 
-// There's no reading if the abilities are from the earlier block.
+// Where a handshake's abilities came from. It only goes by the earlier block after its last read.
+internal type BlockSource = read(reads: ReadCount, is_repaired: Bool) | earlier_block
+
 internal fn Report.new(
   abilities: Abilities,
   limits: Limits,
   wishes: Wishes,
-  reading: Reading?,
+  source: BlockSource,
   trials: Trials,
   chosen: Mode?,
 ) -> Report {
@@ -48,9 +50,9 @@ internal fn Report.new(
     abilities,
     limits,
     wishes,
-    reads: reading?.reads else max_reads,
-    is_repaired: reading?.is_repaired else false,
-    rests_on_earlier_block: reading is none,
+    reads: if source is :read(reads, _) { reads } else { max_reads },
+    is_repaired: source is :read(_, true),
+    rests_on_earlier_block: source is :earlier_block,
     trials,
     chosen,
   }
