@@ -19,6 +19,8 @@ import ./repair { read_intact_block }
 import ./report { BlockSource, Report }
 import ./wishes { Wish, Wishes }
 
+part handshake_terms
+
 pub data Connection { mode: Mode, timing: Timing, link: Link, report: Report }
 
 // The wishes of its own handshake that the mode misses, in the order that they count.
@@ -66,121 +68,79 @@ pub fn Driver.new() -> Driver {
 
 // Stops any picture, does a whole handshake, and starts the best picture that it can.
 pub fn Driver.connect(edit self) -> Connection fails NoPicture uses Connector {
-  // What's shown is the best mode, in this projector's block, for the link that just locked.
+  // The picture. It has the best mode for the link that just locked, and the result says so.
   claim before Connector.show(timing, depth) {
-    last train_best_link(abilities, _, _, _) returned _
-      and (was_just_read(abilities) or stands_in(old @last_picture, abilities))
-      and last Connector.probe(link, _) returned some(signals)
-      and (every lane in 0..link.lanes { signals[lane] == :locked })
-      and any entry in abilities.modes {
-        entry is some(mode)
-          and is_best(abilities, old @limits, old @wishes, link, mode)
-          and timing == mode.timing()
-          and depth == mode.depth
-      }
+    is_best_for_locked_link(old @limits, old @wishes, timing, depth)
   }
 
-  // Nothing that's sent is beyond the computer.
+  claim if succeeds { @was_shown(result) }
+
+  // It's off during training and after any failure, and once started it's only stopped for a swap.
+  claim before Connector.probe(_, _) { Connector.blank called and Connector.show never called }
+  claim before Connector.blank { Connector.show never called or has_plug_changed() }
+  claim Connector.show.calls.size <= 1
+  claim if fails and not fails :replugged { Connector.show never called }
+  claim if fails {
+    Connector.blank called and after Connector.show(_, _) returned _ { Connector.blank called }
+  }
+
+  // The limits. Nothing that's sent is beyond them, and if they leave no mode, there's no probe.
   claim before Connector.probe(link, _) { (old @limits).allows_link(link) }
   claim before Connector.show(timing, _) {
     if (old @limits).max_pixel_clock_khz is some(khz) { timing.pixel_clock_khz <= khz }
   }
 
-  claim @limits == old @limits and @wishes == old @wishes
+  claim if fails :no_link(report) and not has_any_mode(report.abilities, @limits) {
+    Connector.probe never called
+  }
 
-  // The plug was the same from before the first read until after the last probe.
+  // The plug. It's looked at before the first read and after the last call to the projector, so
+  // every outcome but `replugged` is about one projector.
   claim before Connector.read_block { Connector.plug called }
-  claim before Connector.show(_, _) {
-    (after Connector.read_block returned _ { Connector.plug called })
-      and (after Connector.probe(_, _) returned _ { Connector.plug called })
-      and every Connector.plug returned first {
-        first is not none and every Connector.plug returned other { other == first }
-      }
-  }
-
-  // Every other outcome is about one projector, which was still there after the last call to it.
-  claim (fails :replugged) == has_plug_changed()
-  claim after Connector.read_block returned _ { Connector.plug called }
-  claim after Connector.probe(_, _) returned _ { Connector.plug called }
+  claim before Connector.show(_, _) { has_looked_since_answers() and has_one_plug() }
+  claim has_looked_since_answers()
   claim after Connector.show(_, _) returned _ { Connector.plug called }
+  claim (fails :replugged) == has_plug_changed()
+  claim (fails :unplugged) == every Connector.plug returned answer { answer is none }
 
-  // The picture is off during training, and once it's started, it's only stopped for a swap.
-  claim before Connector.probe(_, _) { Connector.blank called and Connector.show never called }
-  claim before Connector.blank { Connector.show never called or has_plug_changed() }
-  claim Connector.show.calls.size <= 1
-  claim if fails and not fails :replugged { Connector.show never called }
-
-  // No failure leaves a picture running.
-  claim if fails {
-    Connector.blank called and after Connector.show(_, _) returned _ { Connector.blank called }
+  // The block. It's the one just read, or else the earlier one, and a report says truly which.
+  claim before Connector.show(_, _) {
+    last train_best_link(abilities, _, _, _) returned _
+      and (was_just_read(abilities) or stands_in(old @last_picture, abilities))
   }
 
-  // The result says what was shown.
-  claim if succeeds {
-    is_best(result.report.abilities, @limits, @wishes, result.link, result.mode)
-      and result.timing == result.mode.timing()
-      and last Connector.show(timing, depth) returned _
-      and timing == result.timing
-      and depth == result.mode.depth
-      and last Connector.probe(link, _) returned _
-      and link == result.link
+  claim if succeeds { names_its_block(result.report, old @last_picture) }
+  claim if fails :no_link(report) { names_its_block(report, old @last_picture) }
+
+  // It isn't blamed without cause. Once there's been a picture on this plug, damage to it never
+  // ends a handshake, and only the lack of a link can.
+  claim if fails :silent { read_intact_block failed :silent }
+  claim if fails :bad_block(problem) { was_found(problem) }
+  claim if is_for_this_plug(old @last_picture) {
+    not fails :bad_block(:checksum)
+      and if read_intact_block failed :damaged { succeeds or fails :no_link(_) }
   }
 
-  // By Report's own claim, nothing better than the chosen mode was to be had.
+  // The report. By its own claim, nothing better than its chosen mode was to be had.
   claim if succeeds {
     result.report.chosen == result.mode and @is_from_this_call(result.report)
   }
 
   claim if fails :no_link(report) { report.chosen is none and @is_from_this_call(report) }
 
-  // A report says truly which block it rests on.
-  claim if succeeds { names_its_block(result.report, old @last_picture) }
-  claim if fails :no_link(report) { names_its_block(report, old @last_picture) }
-
-  // If the two ends have no mode in common, the cable isn't tried.
-  claim if fails :no_link(report) and not has_any_mode(report.abilities, @limits) {
-    Connector.probe never called
-  }
-
-  // It doesn't give up without cause.
-  claim (fails :unplugged) == every Connector.plug returned answer { answer is none }
-  claim if fails :silent { read_intact_block failed :silent }
-  claim if fails :bad_block(problem) {
-    (problem == :checksum and read_intact_block failed :damaged)
-      or any decode failed found { found == problem }
-  }
-
-  // Once there's been a picture on this plug, damage to the block never ends a handshake. Only the
-  // lack of a link can, and then the report shows that every mode was ruled out.
-  claim if is_for_this_plug(old @last_picture) {
-    not fails :bad_block(:checksum)
-      and if read_intact_block failed :damaged { succeeds or fails :no_link(_) }
-  }
-
-  // The last picture has the plug that its block was read from, and the limits and wishes that
-  // chose it. `poll` compares those.
-  claim @is_showing == succeeds
-  claim if succeeds {
-    is_for_this_plug(@last_picture)
-      and @last_picture is some(picture)
-      and picture.abilities == result.report.abilities
-      and picture.limits == @limits
-      and picture.wishes == @wishes
-  } else {
-    @last_picture == old @last_picture
-  }
-
-  // Training starts from this projector's hints, and only a success changes what's remembered.
+  // The driver. Training starts from this projector's hints, and only a success is remembered.
   claim before train_best_link(abilities, hints, _, _) {
     hints == (old @memory).recall(abilities.id)
   }
 
-  claim if succeeds {
-    @memory.recall(result.report.abilities.id).link == result.link
+  claim @limits == old @limits and @wishes == old @wishes
+  claim @is_showing == succeeds
+  claim if succeeds { @has_recorded(result) }
+  claim if fails {
+    identical(@memory, old @memory) and @last_picture == old @last_picture
   }
 
-  claim if fails { identical(@memory, old @memory) }
-
+  // The end. These numbers are the promised ones, and don't come from the code's constants.
   claim Connector.read_block.calls.size <= 15
   claim Connector.probe.calls.size <= 576
   claim terminates
@@ -286,53 +246,4 @@ pub fn Driver.poll(edit self) -> Connection? fails NoPicture uses Connector {
   }
 
   @connect()
-}
-
-spec fn Driver.is_from_this_call(self, report: Report) -> Bool {
-  report.limits == @limits
-    and report.wishes == @wishes
-    and last train_best_link(abilities, _, _, _) returned outcome
-    and abilities == report.abilities
-    and outcome.trials == report.trials
-}
-
-spec fn was_just_read(abilities: Abilities) -> Bool {
-  last read_intact_block returned reading
-    and last decode(block) returned decoded
-    and block == reading.block
-    and decoded == abilities
-}
-
-spec fn is_for_this_plug(earlier: LastPicture?) -> Bool {
-  earlier is some(known) and every Connector.plug returned plug { plug == known.plug }
-}
-
-// Whether these are the earlier block's abilities, for the same plug, and the projector has
-// answered but given no intact block.
-spec fn stands_in(earlier: LastPicture?, abilities: Abilities) -> Bool {
-  read_intact_block called
-    and read_intact_block never returned _
-    and Connector.read_block returned some(_)
-    and is_for_this_plug(earlier)
-    and earlier?.abilities == abilities
-}
-
-spec fn names_its_block(report: Report, earlier: LastPicture?) -> Bool {
-  if report.rests_on_earlier_block {
-    stands_in(earlier, report.abilities)
-      and report.reads == 15
-      and Connector.read_block.calls.size == 15
-      and not report.is_repaired
-  } else {
-    was_just_read(report.abilities)
-      and last read_intact_block returned reading
-      and reading.reads == report.reads
-      and reading.is_repaired == report.is_repaired
-  }
-}
-
-spec fn has_plug_changed() -> Bool {
-  any Connector.plug returned first {
-    any Connector.plug returned other { other != first }
-  }
 }
