@@ -63,9 +63,11 @@ pub data Abilities {
   lanes: LaneCount,
   modes: [Mode?; max_modes],
 
-  // How many entries were left out of the modes so that the rest can be used, and what each one
-  // said, at its position.
+  // This is only a count of the records in `unusable`. Report.unusable_entries() lists them.
   unusable_entries: ModeCount = 0,
+
+  // The record of each entry that `decode` left out of the modes, at its position in the block.
+  // `encode` ignores both this and the count.
   unusable: [UnusableEntry?; max_modes] = [none; max_modes],
 }
 
@@ -96,7 +98,8 @@ pub fn is_intact(block: Block) -> Bool {
   block.load_le32(checksum_at) == crc.crc32(0, block[..checksum_at])
 }
 
-// These two have their numbers from the layout above, and share no constants with the code.
+// The spec functions have their numbers from the layout above, and share no constants with the
+// code. This one gives the first thing that's wrong with a block's checksum or header.
 spec fn first_flaw(block: Block) -> BadBlock? {
   if block.load_le32(124) != crc.crc32(0, block[..124]) { return :checksum }
   if [block[0], block[1], block[2], block[3]] != ['H', 'A', 'L', 'L'] { return :magic }
@@ -105,6 +108,7 @@ spec fn first_flaw(block: Block) -> BadBlock? {
   if block[18] > 15 { :mode_count } else { none }
 }
 
+// Whether an entry gives a mode just if it's in use and possible, and as the block has it.
 spec fn is_entry(block: Block, index: Int, entry: Mode?) -> Bool {
   if not 0 <= index < min(block[18], 15) { return entry is none }
   at = 19 + 7 * index
@@ -193,7 +197,7 @@ pub fn decode(block: Block) -> Abilities fails BadBlock {
     rate,
     lanes,
     modes,
-    unusable_entries: modes[..count].count(mode => mode is none),
+    unusable_entries: unusable[..count].count(record => record is not none),
     unusable,
   }
 }
@@ -208,7 +212,8 @@ fn mode_of(width: u16, height: u16, refresh: u16, depth: u8) -> Mode fails Entry
   }
 }
 
-// Returns the block of a projector that has these abilities. It has no unusable entries.
+// Returns the block of a projector that has these abilities. It lists just the modes, and ignores
+// `unusable` and `unusable_entries`.
 pub fn encode(abilities: Abilities) -> Block {
   var block = [u8(0); block_size]
   block[..id_at].copy_from(magic.bytes)

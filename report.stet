@@ -61,8 +61,8 @@ internal fn Report.new(
 // How many training attempts were made, over all of the links.
 pub fn Report.probes(self) -> Int { @trials.sum(trial => trial?.probes else 0) }
 
-// The block's entries that have an impossible number, in its order. They can't be ranked, so they
-// aren't among the rejections.
+// The records in `abilities.unusable`, as a list in the block's order. Those entries have an
+// impossible number, so they can't be ranked and aren't among the rejections.
 pub fn Report.unusable_entries(self) -> List<UnusableEntry> {
   @abilities.unusable.filter_map(entry => entry)
 }
