@@ -1,5 +1,4 @@
-// Connecting and polling. The other subjects each have a file, and the tests share samples.tests
-// and hardware.tests.
+// Connecting and polling. The other subjects each have a file of their own.
 
 import ./connector { Signal }
 import ./hardware { Calls, calls_since, calls_so_far }
