@@ -33,6 +33,7 @@ spec fn has_ever_locked(lane: Lane) -> Bool {
 }
 
 // Whether the projector's answers were as a fault's text says. For a lane, that's four times over.
+// The count of probes is the code's own, since that's the one in the text.
 spec fn really_happened(fault: Fault) -> Bool {
   match fault {
     :too_weak(lane) => times_answered(lane, full_strength, :too_weak) >= promised_agreeing
